@@ -1,0 +1,93 @@
+// The desk, where an official signs in and enters notices. Each is confirmed once it's on disk.
+import error
+import net
+import server/auth_throttle
+import server/config
+import server/listener
+import server/rules
+import /share/areas { Name, Reason }
+import ./state { Command, Refusal, database }
+
+const max_line_size = 1_024
+
+pub const options: listener.Options = listener.Options {
+  max_connections: 64,
+  files_per_connection: 0,
+  idle_timeout: 15m,
+  request_read_timeout: 30s,
+  shutdown_timeout: 4s,
+}
+
+pub fn serve_official(edit connection: listener.Connection, officials: config.Tokens) {
+  official = authenticate(edit connection, officials) else return connection.send("ERR denied\n")
+  connection.send("OK\n")
+  loop {
+    connection.mark_idle()
+    line = connection.read_line(max_line_size)
+    command = parse_command(line) catch mistake {
+      connection.send("ERR {mistake.name}\n")
+
+      // The client may be speaking another protocol, so its later lines mustn't run as commands.
+      if mistake is :bad_command { return }
+      continue
+    }
+
+    connection.send("{save(command, official)}\n")
+    connection.flush()  // The next command may wait for the disk.
+  }
+}
+
+pub fn send_goodbye(socket: net.Conn, reason: listener.EndReason) {
+  match reason {
+    :full => _ = Net.write(socket, "ERR busy\n")
+    :too_long => _ = Net.write(socket, "ERR bad_command\n")
+    :draining | :idle | :stopped(_) | :closed | :aborted => {}
+  }
+}
+
+// Returns the official's name.
+fn authenticate(edit connection: listener.Connection, officials: config.Tokens) -> Text? {
+  connection.mark_idle()
+  line = connection.read_line(max_line_size)
+  token = try (try line.utf8()).strip_prefix("TOKEN ")
+  match auth_throttle.verify_token_text(connection.socket, token, officials) {
+    :valid(name) => name
+    :invalid | :try_later => none
+  }
+}
+
+type Mistake = bad_command | bad_name | bad_reason
+
+fn parse_command(line: [u8]) -> Command fails Mistake {
+  text = line.utf8() else fail Mistake.bad_command
+  (verb, arguments) = text.trim().cut(' ')
+  (name, reason) = (arguments else fail Mistake.bad_command).cut(' ')
+  match verb {
+    "ADD" => :add(parse_name(name), parse_reason(reason else ""))
+    "CLOSE" => :close(parse_name(name), parse_reason(reason else ""))
+    "REOPEN" if reason is none => :reopen(parse_name(name))
+    else => fail Mistake.bad_command
+  }
+}
+
+fn parse_name(text: Str) -> Name fails Mistake { Name.of(text) else fail Mistake.bad_name }
+
+fn parse_reason(text: Str) -> Reason fails Mistake {
+  Reason.of(text.trim()) else fail Mistake.bad_reason
+}
+
+// Returns the reply.
+fn save(command: Command, official: Str) -> Text {
+  number = database.change(rules.no_caller(), (state, _) => state.enter(command)) catch e {
+    match e {
+      Refusal(refusal) => return "ERR {refusal.name}"
+      error.Error(failure) => {
+        Log.line("can't save {command} for {official}: {failure}")
+        return if failure.had_no_effect() { "ERR not_saved" } else { "ERR maybe_saved" }
+      }
+    }
+  }
+
+  Log.line("notice {number} by {official}: {command}")
+  "OK {number}"
+}

@@ -1,0 +1,90 @@
+import tasks
+import server/scenarios { checkpoint, power_loss, set_disk_fault, start, write_bytes }
+import ./scenes { enter, send, sign_in, token, with_server }
+
+with scenarios
+
+test "each notice gets the next number, and is logged with its official's name" {
+  with_server(() => {
+    since = checkpoint()
+    sign_in("ann")
+    expect enter("ADD samish") == "OK 1"
+    expect enter("REOPEN samish") == "OK 2"
+    expect enter("CLOSE samish heavy rain") == "OK 3"
+    expect since.log_lines().any(line => line.contains("notice 3 by") and line.contains("ann"))
+    expect not since.was_logged(token)
+  })
+}
+
+test "a refused command is told why, and takes no number" {
+  with_server(() => {
+    sign_in("ann")
+    expect enter("ADD samish") == "OK 1"
+    expect enter("ADD samish") == "ERR area_exists"
+    expect enter("CLOSE samsih algae") == "ERR no_such_area"
+    expect enter("REOPEN samsih") == "ERR no_such_area"
+    for name in ["Samish", "a/b", "x".repeat(65)] { expect enter("ADD {name}") == "ERR bad_name" }
+    for reason in ["a\rb", "a\tb", "\u{1b}[2J", "\u{9b}2J", "x".repeat(201)] {
+      expect enter("CLOSE samish {reason}") == "ERR bad_reason"
+    }
+
+    expect enter("ADD {"x".repeat(64)} {"é".repeat(100)}") == "OK 2"
+  })
+}
+
+test "a line that isn't a command ends the connection" {
+  with_server(() => {
+    sign_in("ann")
+    line = each("", "CLOSE", "OPEN samish", "REOPEN samish bay")
+    reply = write_bytes("ann", "{line}\nADD samish\n", 1s)
+    expect reply.bytes() == "ERR bad_command\n" and reply.is_closed()
+
+    sign_in("bo")
+    expect enter("ADD samish", "bo") == "OK 1"
+  })
+}
+
+test "only an official can enter a notice" {
+  with_server(() => {
+    greeting = each("", "TOKEN \n", "TOKEN ann\n", "TOKEN {token}x\n", "{token}\n")
+    reply = write_bytes("stranger", "{greeting}ADD samish\nADD samish\n", 1s)
+    expect reply.bytes() == "ERR denied\n" and reply.is_closed()
+
+    sign_in("ann")
+    expect enter("ADD samish") == "OK 1"
+  })
+}
+
+test "officials who act at once get different numbers, and only one adds an area" {
+  with_server(() => {
+    officials = ["ann", "bo", "cy"]
+    for official in officials { sign_in(official) }
+    simulate(only: [], () => {
+      added = tasks.map(officials, official => enter("ADD samish", official))
+      expect added.sorted() == ["ERR area_exists", "ERR area_exists", "OK 1"]
+      closed = tasks.map(officials, official => enter("CLOSE samish", official))
+      expect closed.sorted() == ["OK 2", "OK 3", "OK 4"]
+    })
+  })
+}
+
+test "numbers carry on after a power cut" {
+  with_server(() => {
+    sign_in("ann")
+    expect enter("ADD samish") == "OK 1"
+    power_loss()
+    start([])
+    sign_in("bo")
+    expect enter("REOPEN samish", "bo") == "OK 2"
+  })
+}
+
+test "a notice that can't be saved isn't confirmed" {
+  with_server(() => {
+    sign_in("ann")
+    set_disk_fault(:full)
+    expect enter("ADD samish") == "ERR not_saved"
+    set_disk_fault(:ok)
+    expect enter("ADD samish") == "OK 1"
+  })
+}

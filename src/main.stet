@@ -1,0 +1,40 @@
+// The server of the harvest closure feed. README.md describes its protocols.
+import cli
+import net
+import system
+import tasks
+import server/config
+import server/listener
+import server/saved_state
+import ./desk
+import ./state { database }
+
+// Tells boats which shellfish areas are closed. Set OFFICIALS to NAME:TOKEN,NAME:TOKEN.
+data Options is cli.Cli {
+  desk: net.Port,   // where officials connect, from this machine only
+  data: cli.File?,  // the folder that holds the areas (data by default)
+}
+
+fn serve_officials(port: net.Port, officials: config.Tokens) {
+  has_listened = listener.serve(
+    "127.0.0.1",
+    port,
+    desk.options,
+    number => Console.line("desk on 127.0.0.1:{number}"),
+    connection => desk.serve_official(edit connection, officials),
+    desk.send_goodbye,
+  )
+  if not has_listened { tasks.quit(1) }
+}
+
+// The exit code is 2 for a bad setting, 3 if the data is in use, 4 if it's damaged, and 1 for any
+// other failure.
+fn main() {
+  system.private_file_modes()
+  options = cli.read<Options>("server")
+  officials = config.tokens_from_env("OFFICIALS")
+  folder: Path = options.data?.path() else "data"
+  with saved_state.Store = database.open_in(folder) {
+    database.upkeep().run(() => serve_officials(options.desk, officials))
+  }
+}

@@ -1,0 +1,23 @@
+// Helpers for tests that run the real programs on a simulated network, disk and clock.
+import server/scenarios { connect_to, write_bytes }
+import ./main
+
+pub const token = "ann-0123456789abcdef"
+
+pub fn with_server(scene: fn()) {
+  scenarios.run(main.main, settings: ["OFFICIALS=ann:{token}", "--desk", "8090"], scene)
+}
+
+// Sends text on the named connection, which stays open, and returns what arrives in reply.
+pub fn send(connection: Str, text: Str, patience: Duration = 1s) -> Text {
+  write_bytes(connection, text, patience).bytes().utf8_lossy()
+}
+
+pub fn sign_in(official: Str) {
+  connect_to(official, 8090)
+  expect send(official, "TOKEN {token}\n") == "OK\n"
+}
+
+pub fn enter(command: Str, official: Str = "ann") -> Text {
+  send(official, "{command}\n", 10s).trim_end()
+}
