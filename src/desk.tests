@@ -1,5 +1,5 @@
 import tasks
-import server/scenarios { checkpoint, power_loss, set_disk_fault, start, write_bytes }
+import server/scenarios { checkpoint, connect_to, power_loss, set_disk_fault, start, write_bytes }
 import ./scenes { enter, send, sign_in, token, with_server }
 
 with scenarios
@@ -46,6 +46,7 @@ test "a line that isn't a command ends the connection" {
 
 test "only an official can enter a notice" {
   with_server(() => {
+    connect_to("stranger", 7001)
     greeting = each("", "TOKEN \n", "TOKEN ann\n", "TOKEN {token}x\n", "{token}\n")
     reply = write_bytes("stranger", "{greeting}ADD samish\nADD samish\n", 1s)
     expect reply.bytes() == "ERR denied\n" and reply.is_closed()

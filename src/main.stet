@@ -7,14 +7,29 @@ import server/config
 import server/listener
 import server/saved_state
 import ./desk
+import ./feed
 import ./state { database }
 
 // Tells boats which shellfish areas are closed. Set OFFICIALS to NAME:TOKEN,NAME:TOKEN.
 data Options is cli.Cli {
-  desk: net.Port,   // where officials connect, from this machine only
-  data: cli.File?,  // the folder that holds the areas (data by default)
+  listen: net.Address,  // where boats connect
+  desk: net.Port,       // where officials connect, from this machine only
+  data: cli.File?,      // the folder that holds the areas (data by default)
 }
 
+fn serve_boats(address: net.Address) {
+  has_listened = listener.serve(
+    address.host,
+    address.port,
+    feed.options,
+    port => Console.line("feed on {address.line_with_port(port)}"),
+    connection => feed.serve_boat(edit connection),
+    (_, _) => {},  // However its connection ends, a boat does the same thing.
+  )
+  if not has_listened { tasks.quit(1) }
+}
+
+// Officials have a listener of their own, so that a crowd of boats can't take their places.
 fn serve_officials(port: net.Port, officials: config.Tokens) {
   has_listened = listener.serve(
     "127.0.0.1",
@@ -35,6 +50,11 @@ fn main() {
   officials = config.tokens_from_env("OFFICIALS")
   folder: Path = options.data?.path() else "data"
   with saved_state.Store = database.open_in(folder) {
-    database.upkeep().run(() => serve_officials(options.desk, officials))
+    database.upkeep().run(() => {
+      _ = tasks.all(
+        () => serve_boats(options.listen),
+        () => serve_officials(options.desk, officials),
+      )
+    })
   }
 }

@@ -5,7 +5,11 @@ import ./main
 pub const token = "ann-0123456789abcdef"
 
 pub fn with_server(scene: fn()) {
-  scenarios.run(main.main, settings: ["OFFICIALS=ann:{token}", "--desk", "8090"], scene)
+  scenarios.run(
+    main.main,
+    settings: ["OFFICIALS=ann:{token}", "--listen", "0.0.0.0:8090", "--desk", "7001"],
+    scene,
+  )
 }
 
 // Sends text on the named connection, which stays open, and returns what arrives in reply.
@@ -14,10 +18,18 @@ pub fn send(connection: Str, text: Str, patience: Duration = 1s) -> Text {
 }
 
 pub fn sign_in(official: Str) {
-  connect_to(official, 8090)
+  connect_to(official, 7001)
   expect send(official, "TOKEN {token}\n") == "OK\n"
 }
 
 pub fn enter(command: Str, official: Str = "ann") -> Text {
   send(official, "{command}\n", 10s).trim_end()
+}
+
+// Signs ann in, and has her enter three notices, which leave drayton closed and samish open.
+pub fn set_up_areas() {
+  sign_in("ann")
+  expect enter("ADD samish") == "OK 1"
+  expect enter("ADD drayton sewage spill") == "OK 2"
+  expect enter("REOPEN samish") == "OK 3"
 }

@@ -1,11 +1,16 @@
-// The saved status of every area.
+// The saved status of every area, and the latest notices.
 import server/saved_state
 import server/store
 import /share/areas { Name, Notice, Number, Reason, Status, max_areas }
+import /share/wire { Snapshot }
+
+// A boat that falls further behind than this has to start again from a snapshot.
+pub const kept_notices = 1_000
 
 pub type State {
   pub readonly latest: Number = 0,
   pub readonly areas: store.Table<Name, Status> = store.Table(max_rows: max_areas),
+  notices: store.Table<Int, Notice> = store.Table(),
 }
 
 pub State is store.Tables
@@ -41,5 +46,14 @@ pub fn State.enter(edit self, command: Command) -> Number fails Refusal {
 
   @latest += 1
   @areas.put(notice.area, notice.status)
+  @notices.put(@latest, notice)
+  @notices.remove(@latest - kept_notices)
   @latest
 }
+
+pub fn State.snapshot(self) -> Snapshot {
+  Snapshot { number: @latest, areas: @areas.all().to_map() }
+}
+
+// Returns none if the notice hasn't been entered, or is no longer kept.
+pub fn State.notice(self, number: Number) -> Notice? { @notices.get(number) }
