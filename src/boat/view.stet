@@ -1,0 +1,75 @@
+// What a boat knows from one connection, and whether it may be trusted. Times are by the boat's
+// clock, from just before it began to connect.
+import /share/areas { Name, Number, Reason, Status }
+import /share/wire { Message, Millis, Snapshot }
+
+// A heartbeat is recent for this long after it was sent. That's four times their interval.
+pub const fresh_for_ms = 20_000
+
+pub type Trouble = gap | silence | disconnected
+
+// What the crew is told about an area.
+pub type Sign = open | closed(Reason) | unknown
+
+// Nothing clears `trouble`. The only way back is a new View, which takes a snapshot.
+pub type View {
+  pub readonly areas: Map<Name, Status>,
+  pub readonly number: Number,
+  pub readonly has_heartbeat: Bool = false,
+  pub readonly silent_at: Int,  // It's a silence, unless a recent heartbeat comes before this.
+  pub readonly trouble: Trouble? = none,
+  server_lead: Millis = 0,  // The furthest that the server's clock has been seen ahead of ours.
+}
+
+pub fn View.new(take snapshot: Snapshot, now: Millis) -> View {
+  View { areas: snapshot.areas, number: snapshot.number, silent_at: now + fresh_for_ms }
+}
+
+pub fn View.before_connecting() -> View {
+  View { areas: Map(), number: 0, silent_at: 0, trouble: :disconnected }
+}
+
+pub fn View.is_live(self, now: Millis) -> Bool {
+  @trouble is none and @has_heartbeat and now < @silent_at
+}
+
+pub fn View.sign(self, area: Name, now: Millis) -> Sign {
+  match @areas.get(area) {
+    some(:closed(reason)) => :closed(reason)
+    some(:open) if @is_live(now) => :open
+    else => :unknown
+  }
+}
+
+pub fn View.notice_silence(edit self, now: Millis) {
+  if @trouble is none and now >= @silent_at { @trouble = :silence }
+}
+
+pub fn View.disconnect(edit self) {
+  if @trouble is none { @trouble = :disconnected }
+}
+
+pub fn View.receive(edit self, message: Message, now: Millis) {
+  @notice_silence(now)
+  if @trouble is not none { return }
+
+  match message {
+    :update(number, notice) if number - 1 == @number => {
+      @areas[notice.area] = notice.status
+      @number = number
+    }
+    :heartbeat(latest, sent) if latest == @number => @hear_heartbeat(sent, now)
+    else => @trouble = :gap
+  }
+}
+
+// The server began counting after we did, so by our clock a heartbeat was sent no earlier than it
+// says. If the server's clock runs fast, its lead is taken off, or it would come to hide a delay.
+fn View.hear_heartbeat(edit self, sent: Millis, now: Millis) {
+  @server_lead = max(@server_lead, sent - now)
+  stale_at = sent - @server_lead + fresh_for_ms
+  if now < stale_at {
+    @has_heartbeat = true
+    @silent_at = stale_at
+  }
+}
