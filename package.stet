@@ -4,3 +4,6 @@ limits src/main.stet
   may listen on 127.0.0.1:$--desk, $--listen
   may read $BACKUP_SENT
   may edit $--data, data
+
+limits src/boat/main.stet
+  may connect to $--server

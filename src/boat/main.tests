@@ -1,0 +1,114 @@
+// These tests play a server that misbehaves. Those in ../main.tests use the real one.
+import server/scenarios { HostProcess, listen_at, start_command, wait, write_bytes }
+
+with scenarios
+
+const snapshot = "SNAPSHOT 7 2\nAREA samish OPEN\nAREA drayton CLOSED spill\n"
+const current = "CLOSED   drayton: spill\nOPEN     samish\n-- current, at update 7 --"
+const doubtful = "CLOSED   drayton: spill\nUNKNOWN  samish\n-- NOT CURRENT: "
+
+// Returns whether the boat has hung up.
+fn serve(text: Str) -> Bool { write_bytes("feed", text, 100ms).is_closed() }
+
+fn hang_up() { listen_at("feed", 9000) }  // This takes the next connection too.
+
+// Returns the latest board, without its time.
+fn board(boat: HostProcess) -> Text {
+  output = boat.stdout()
+  latest = output.trim_end().split_text("\n\n").last() else ""
+  "{latest.cut_last(' ').0.trim_end()}"
+}
+
+fn with_live_boat(scene: fn(HostProcess)) {
+  scenarios.run(main, autostart: false, () => {
+    listen_at("feed", 9000)
+    boat = start_command("--server 127.0.0.1:9000")
+    wait(100ms)
+    expect not serve("{snapshot}HEARTBEAT 7 0\n") and board(boat) == current
+    scene(boat)
+  })
+}
+
+fn expect_recovery(boat: HostProcess) {
+  hang_up()
+  wait(1s)
+  expect not serve(snapshot) and board(boat) == "{doubtful}waiting for a heartbeat --"
+  expect not serve("HEARTBEAT 7 1000\n") and board(boat) == current
+}
+
+test "an update is shown once its whole line has arrived" {
+  with_live_boat(boat => {
+    expect not serve("UPDATE 8 drayton OPEN")
+    wait(3s)
+    expect board(boat) == current
+    expect not serve("\nUPDATE 9 samish CLOSED algae\n")
+    expect board(boat) == "OPEN     drayton\nCLOSED   samish: algae\n-- current, at update 9 --"
+  })
+}
+
+test "after a gap, what was open is unknown until a fresh snapshot" {
+  with_live_boat(boat => {
+    expect serve(each("UPDATE 9 drayton OPEN\nHEARTBEAT 9 0\n", "HEARTBEAT 8 0\n"))
+    expect board(boat) == "{doubtful}an update was missed --"
+    expect_recovery(boat)
+  })
+}
+
+test "after a silence, what was open is unknown until a fresh snapshot" {
+  with_live_boat(boat => {
+    wait(19.5s)
+    expect board(boat) == current
+    wait(300ms)
+    expect board(boat) == "{doubtful}no recent heartbeat --"
+    expect_recovery(boat)
+  })
+}
+
+test "heartbeats that fall further and further behind don't keep an area open" {
+  with_live_boat(boat => {
+    for second in 1..=4 {
+      wait(5s)
+      expect not serve("HEARTBEAT 7 {second * 1000}\n") and board(boat) == current
+    }
+
+    wait(3.5s)
+    expect board(boat) == "{doubtful}no recent heartbeat --"
+  })
+}
+
+test "a garbled line ends the connection" {
+  with_live_boat(boat => {
+    expect serve(each("UPDATE 8 samish CLOSD\nHEARTBEAT 7 0\n", "x".repeat(513), snapshot))
+    expect board(boat) == "{doubtful}not connected --"
+    expect_recovery(boat)
+  })
+}
+
+test "a snapshot that's cut short or names an area twice opens nothing" {
+  with_live_boat(boat => {
+    hang_up()
+    wait(1s)
+    rest = each("", "AREA drayton OPEN\n")
+    expect serve("SNAPSHOT 8 2\nAREA drayton OPEN\n{rest}HEARTBEAT 8 0\n")
+    expect board(boat) == "{doubtful}not connected --"
+  })
+}
+
+test "a boat that's stopped leaves nothing shown as open" {
+  with_live_boat(boat => {
+    boat.signal(each(:int, :term))
+    expect boat.wait_for_exit(1s) == 0
+    expect board(boat) == "{doubtful}not connected --"
+  })
+}
+
+test "a boat can show just some areas, and one that the feed lacks is unknown" {
+  scenarios.run(main, autostart: false, () => {
+    listen_at("feed", 9000)
+    boat = start_command("--server 127.0.0.1:9000 willapa samish")
+    wait(100ms)
+    expect board(boat) == "UNKNOWN  willapa\nUNKNOWN  samish\n-- NOT CURRENT: not connected --"
+    expect not serve("{snapshot}HEARTBEAT 7 0\n")
+    expect board(boat) == "UNKNOWN  willapa\nOPEN     samish\n-- current, at update 7 --"
+  })
+}
