@@ -8,6 +8,7 @@ import server/listener
 import /share/areas { Name, Status }
 import /share/wire { Millis, Snapshot, max_line_size }
 import ./board { Board }
+import ./stopwatch { Stopwatch }
 import ./view { View, fresh_for_ms }
 
 const redraw_interval = 1s
@@ -42,13 +43,13 @@ fn follow_until_trouble(
   edit retries: backoff.Backoff,
 ) {
   // This has to come before connecting, so that the server's count starts after ours.
-  started = Clock.monotonic()
+  var stopwatch = Stopwatch.start()
   socket = net.connect(server.host, server.port)
   var connection = listener.wrap_outgoing(socket.id(), Duration.from_ms(fresh_for_ms))
   snapshot = read_snapshot(edit connection)
-  view = View(snapshot, Millis((Clock.monotonic() - started).ms()))
+  view = View(snapshot, stopwatch.read())
   loop {
-    now = Millis((Clock.monotonic() - started).ms())
+    now = stopwatch.read()
     receive_buffered(edit connection, edit view, now)
     view.notice_silence(now)
     board.show(view, now)

@@ -76,6 +76,15 @@ test "heartbeats that fall further and further behind don't keep an area open" {
   })
 }
 
+test "a boat that wakes from sleep doesn't trust what it knew, or the heartbeats that were waiting" {
+  with_live_boat(boat => {
+    scenarios.move_clock(each(1h, -1h))  // As in a sleep, the monotonic clock doesn't move.
+    expect serve("HEARTBEAT 7 5000\n")
+    expect board(boat) == "{doubtful}not connected --"
+    expect_recovery(boat)
+  })
+}
+
 test "a garbled line ends the connection" {
   with_live_boat(boat => {
     expect serve(each("UPDATE 8 samish CLOSD\nHEARTBEAT 7 0\n", "x".repeat(513), snapshot))
