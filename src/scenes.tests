@@ -1,5 +1,6 @@
 // Helpers for tests that run the real programs on a simulated network, disk and clock.
 import server/scenarios { connect_to, write_bytes }
+import ./boat/main as boat
 import ./main
 
 pub const token = "ann-0123456789abcdef"
@@ -8,6 +9,7 @@ pub fn with_server(scene: fn()) {
   scenarios.run(
     main.main,
     settings: ["OFFICIALS=ann:{token}", "--listen", "0.0.0.0:8090", "--desk", "7001"],
+    other_programs: _ => boat.main(),
     scene,
   )
 }

@@ -1,0 +1,92 @@
+// The real server and real boats together, each on a machine of its own.
+import tasks
+import server/scenarios {
+  HostProcess, becomes_true, consistently, heal_network, host, partition, power_loss, start, wait,
+}
+import ./scenes { enter, set_up_areas, sign_in, with_server }
+
+with scenarios
+
+fn launch(machine: Str) -> HostProcess {
+  host(machine).start_command("--server server:8090 samish", program: "boat")
+}
+
+// Returns each thing that the boat has shown for samish, in order.
+fn signs(boat: HostProcess) -> List<Text> {
+  output = boat.stdout()
+  var words =
+    output.lines().filter(line => line.contains("samish")).map(line => "{line.cut(' ').0}")
+  words.dedup()
+  words
+}
+
+fn shows(boat: HostProcess, sign: Str) -> Bool { signs(boat).last() == some("{sign}") }
+
+fn with_boat(scene: fn(HostProcess)) {
+  with_server(() => {
+    set_up_areas()
+    boat = launch("boat")
+    expect becomes_true(1s, () => shows(boat, "OPEN"))
+    scene(boat)
+  })
+}
+
+test "a boat stays current through a quiet spell, and follows each notice" {
+  with_boat(boat => {
+    wait(5m)
+    expect enter("CLOSE samish algae") == "OK 4" and shows(boat, "CLOSED")
+    expect enter("REOPEN samish") == "OK 5"
+    expect signs(boat) == ["UNKNOWN", "OPEN", "CLOSED", "OPEN"]
+  })
+}
+
+test "a boat that's out of range stops showing open, and learns of a closure when it's back" {
+  with_boat(boat => {
+    other = launch("other")
+    partition([host("boat")])
+    expect enter("CLOSE samish") == "OK 4" and shows(other, "CLOSED")
+    wait(20s)
+    expect shows(boat, "UNKNOWN")
+
+    wait(2m)
+    heal_network()
+    wait(21s)
+    expect signs(boat) == ["UNKNOWN", "OPEN", "UNKNOWN", "CLOSED"]
+  })
+}
+
+test "a boat that was frozen doesn't trust the heartbeats that piled up" {
+  with_boat(boat => {
+    host("boat").pause(1m)
+    wait(65s)
+    expect signs(boat) == ["UNKNOWN", "OPEN", "UNKNOWN", "OPEN"]
+    expect boat.stdout().contains("no recent heartbeat")
+  })
+}
+
+test "a boat recovers from the server's power cut" {
+  with_boat(boat => {
+    power_loss()
+    wait(20s)
+    expect shows(boat, "UNKNOWN")
+    start([])
+    expect becomes_true(21s, () => shows(boat, "OPEN"))
+
+    sign_in("bo")
+    expect enter("CLOSE samish", "bo") == "OK 4" and shows(boat, "CLOSED")
+  })
+}
+
+test "whatever fails, no boat shows an area as open twenty seconds after its closure" {
+  with_boat(boat => {
+    (reply, newcomer) = simulate(() => tasks.all(() => enter("CLOSE samish"), () => launch("new")))
+    if reply != "OK 4" { return }
+
+    wait(20s)
+    for each_boat in [boat, newcomer] {
+      if each_boat.exit_code() is not none { continue }  // The simulation killed it.
+      expect not shows(each_boat, "OPEN")
+      expect becomes_true(30s, () => shows(each_boat, "CLOSED"))
+    }
+  })
+}
