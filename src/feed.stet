@@ -7,6 +7,7 @@ import server/listener
 import /share/areas { Number, max_areas }
 import /share/wire { Message, Millis, heartbeat_interval }
 import ./state { State, database }
+import ./unsaved { Unsaved }
 
 pub const options: listener.Options = listener.Options {
   files_per_connection: 0,
@@ -29,7 +30,8 @@ pub fn serve_boat(edit connection: listener.Connection) {
     text = update_lines(state, sent) else return
     sent = state.latest
     if now >= heartbeat_due {
-      text.add(Message.heartbeat(sent, Millis((now - connected_at).ms())).line())
+      heartbeat = Message.heartbeat(sent, Millis((now - connected_at).ms()))
+      if not Unsaved.any_overdue(now) { text.add(heartbeat.line()) }
       heartbeat_due = now + heartbeat_interval
     }
   }

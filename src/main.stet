@@ -9,6 +9,7 @@ import server/saved_state
 import ./desk
 import ./feed
 import ./state { database }
+import ./unsaved { Unsaved }
 
 // Tells boats which shellfish areas are closed. Set OFFICIALS to NAME:TOKEN,NAME:TOKEN.
 data Options is cli.Cli {
@@ -49,7 +50,7 @@ fn main() {
   options = cli.read<Options>("server")
   officials = config.tokens_from_env("OFFICIALS")
   folder: Path = options.data?.path() else "data"
-  with saved_state.Store = database.open_in(folder) {
+  with saved_state.Store = database.open_in(folder), Unsaved = unsaved.new() {
     database.upkeep().run(() => {
       _ = tasks.all(
         () => serve_boats(options.listen),

@@ -1,7 +1,8 @@
 // The real server and real boats together, each on a machine of its own.
 import tasks
 import server/scenarios {
-  HostProcess, becomes_true, consistently, heal_network, host, partition, power_loss, start, wait,
+  HostProcess, becomes_true, consistently, heal_network, host, partition, power_loss,
+  set_disk_fault, start, wait,
 }
 import ./scenes { enter, set_up_areas, sign_in, with_server }
 
@@ -74,6 +75,40 @@ test "a boat recovers from the server's power cut" {
 
     sign_in("bo")
     expect enter("CLOSE samish", "bo") == "OK 4" and shows(boat, "CLOSED")
+  })
+}
+
+test "while a closure can't be saved, no boat shows its area as open" {
+  with_boat(boat => {
+    set_disk_fault(:full)
+    expect enter("CLOSE samish") == "ERR not_saved"
+    wait(22s)
+    expect consistently(1m, () => shows(boat, "UNKNOWN"))
+
+    // It takes a notice for that area to end this.
+    set_disk_fault(:ok)
+    expect enter("CLOSE drayton") == "OK 4"
+    expect consistently(30s, () => shows(boat, "UNKNOWN"))
+    expect enter("CLOSE samish") == "OK 5" and enter("REOPEN samish") == "OK 6"
+    expect becomes_true(30s, () => shows(boat, "OPEN"))
+  })
+}
+
+test "nor while the disk hangs over it" {
+  with_boat(boat => {
+    set_disk_fault(:slow(1m))
+    expect enter("CLOSE samish") == ""  // That waits for ten seconds.
+    wait(12s)
+    expect shows(boat, "UNKNOWN")
+  })
+}
+
+test "other commands that can't be saved leave the boats alone" {
+  with_boat(boat => {
+    set_disk_fault(:full)
+    command = each("REOPEN drayton", "CLOSE drayton", "CLOSE samsih", "ADD willapa")
+    expect enter(command).starts_with("ERR")
+    expect consistently(1m, () => shows(boat, "OPEN"))
   })
 }
 

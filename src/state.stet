@@ -23,6 +23,12 @@ pub State is saved_state.Stored {
 
 pub type Command = add(Name, Reason) | close(Name, Reason) | reopen(Name)
 
+pub fn Command.area(self) -> Name {
+  match self {
+    :add(area, _) | :close(area, _) | :reopen(area) => area
+  }
+}
+
 pub type Refusal = area_exists | no_such_area | too_many_areas
 
 // Carries out an official's command, and returns the number of its notice.
