@@ -7,3 +7,6 @@ limits src/main.stet
 
 limits src/boat/main.stet
   may connect to $--server
+
+limits src/official/main.stet
+  may connect to 127.0.0.1:$--desk

@@ -4,7 +4,7 @@ import server/scenarios {
   HostProcess, becomes_true, consistently, heal_network, host, partition, power_loss,
   set_disk_fault, start, wait,
 }
-import ./scenes { enter, set_up_areas, sign_in, with_server }
+import ./scenes { enter, set_up_areas, sign_in, token, with_server }
 
 with scenarios
 
@@ -123,5 +123,32 @@ test "whatever fails, no boat shows an area as open twenty seconds after its clo
       expect not shows(each_boat, "OPEN")
       expect becomes_true(30s, () => shows(each_boat, "CLOSED"))
     }
+  })
+}
+
+fn official(arguments: Str, given_token: Str = token) -> scenarios.CommandResult {
+  scenarios.run_command("TOKEN={given_token} --desk 7001 {arguments}", program: "official")
+}
+
+test "an official's tool closes, reopens and adds areas" {
+  with_boat(boat => {
+    expect official("close samish 'toxic algae'").stdout.trim() == "entered as update 4"
+    expect becomes_true(1s, () => boat.stdout().contains("CLOSED   samish: toxic algae\n"))
+    expect official("reopen samish").exit_code == 0 and official("add willapa").exit_code == 0
+    expect becomes_true(1s, () => shows(boat, "OPEN"))
+  })
+}
+
+test "the tool says when a notice wasn't entered, or may not have been" {
+  with_boat(_ => {
+    misspelled = official("close samsih")
+    expect misspelled.exit_code == 1 and misspelled.stderr.contains("no area with that name")
+    stranger = official("reopen drayton", given_token: "guess")
+    expect stranger.exit_code == 1 and stranger.stderr.contains("the token was refused")
+    expect official("close samish 'rain\nREOPEN drayton'").exit_code == 2
+
+    set_disk_fault(:slow(1m))
+    unanswered = official("close samish")
+    expect unanswered.exit_code == 1 and unanswered.stderr.contains("NOT CONFIRMED")
   })
 }

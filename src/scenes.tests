@@ -2,6 +2,7 @@
 import server/scenarios { connect_to, write_bytes }
 import ./boat/main as boat
 import ./main
+import ./official/main as official_tool
 
 pub const token = "ann-0123456789abcdef"
 
@@ -9,7 +10,7 @@ pub fn with_server(scene: fn()) {
   scenarios.run(
     main.main,
     settings: ["OFFICIALS=ann:{token}", "--listen", "0.0.0.0:8090", "--desk", "7001"],
-    other_programs: _ => boat.main(),
+    other_programs: name => if name == "boat" { boat.main() } else { official_tool.main() },
     scene,
   )
 }
