@@ -1,5 +1,7 @@
 // What a boat knows from one connection, and whether it may be trusted. Times are by the boat's
 // clock, from just before it began to connect.
+must not panic
+
 import /share/areas { Name, Number, Reason, Status }
 import /share/wire { Message, Millis, Snapshot }
 
@@ -20,6 +22,9 @@ pub type View {
   pub readonly trouble: Trouble? = none,
   server_lead: Millis = 0,  // The furthest that the server's clock has been seen ahead of ours.
 }
+  claim every method {
+    if old @trouble is not none { identical(self, old self) }
+  }
 
 pub fn View.new(take snapshot: Snapshot, now: Millis) -> View {
   View { areas: snapshot.areas, number: snapshot.number, silent_at: now + fresh_for_ms }
@@ -34,6 +39,13 @@ pub fn View.is_live(self, now: Millis) -> Bool {
 }
 
 pub fn View.sign(self, area: Name, now: Millis) -> Sign {
+  claim (result is :open)
+    == (@areas.get(area) is some(:open)
+      and @trouble is none
+      and @has_heartbeat
+      and now < @silent_at)
+  claim if @areas.get(area) is some(:closed(reason)) { result == :closed(reason) }
+
   match @areas.get(area) {
     some(:closed(reason)) => :closed(reason)
     some(:open) if @is_live(now) => :open
@@ -46,10 +58,26 @@ pub fn View.notice_silence(edit self, now: Millis) {
 }
 
 pub fn View.disconnect(edit self) {
+  claim @trouble is not none and identical(@areas, old @areas)
+
   if @trouble is none { @trouble = :disconnected }
 }
 
 pub fn View.receive(edit self, message: Message, now: Millis) {
+  spec is_in_order = match message {
+    :update(number, _) => number == old @number + 1
+    :heartbeat(latest, _) => latest == old @number
+  }
+
+  // There's trouble exactly when there has been a gap or a silence, and it changes no area.
+  claim (@trouble is none) == (old @trouble is none and now < old @silent_at and is_in_order)
+  claim if @trouble is not none { identical(@areas, old @areas) }
+
+  // A heartbeat that's in order and recent does its job.
+  claim if @trouble is none and message is :heartbeat(_, sent) {
+    if now < sent - old @server_lead + 20_000 { @is_live(now) }
+  }
+
   @notice_silence(now)
   if @trouble is not none { return }
 
@@ -58,18 +86,16 @@ pub fn View.receive(edit self, message: Message, now: Millis) {
       @areas[notice.area] = notice.status
       @number = number
     }
-    :heartbeat(latest, sent) if latest == @number => @hear_heartbeat(sent, now)
+    :heartbeat(latest, sent) if latest == @number => {
+      // The server began counting after we did, so by our clock this was sent no earlier than it
+      // says. If the server's clock runs fast, its lead is taken off, or it would hide a delay.
+      @server_lead = max(@server_lead, sent - now)
+      stale_at = sent - @server_lead + fresh_for_ms
+      if now < stale_at {
+        @has_heartbeat = true
+        @silent_at = stale_at
+      }
+    }
     else => @trouble = :gap
-  }
-}
-
-// The server began counting after we did, so by our clock a heartbeat was sent no earlier than it
-// says. If the server's clock runs fast, its lead is taken off, or it would come to hide a delay.
-fn View.hear_heartbeat(edit self, sent: Millis, now: Millis) {
-  @server_lead = max(@server_lead, sent - now)
-  stale_at = sent - @server_lead + fresh_for_ms
-  if now < stale_at {
-    @has_heartbeat = true
-    @silent_at = stale_at
   }
 }
