@@ -27,7 +27,9 @@ pub fn serve_boat(edit connection: listener.Connection) {
     // The clock is read first, so the state is at least as new as the heartbeat says.
     now = Clock.monotonic()
     state = database.state()
-    text = update_lines(state, sent) else return
+    updates = state.updates_after(sent) else return  // The boat will come back for a snapshot.
+    for update in updates { text.add(update.line()) }
+
     sent = state.latest
     if now >= heartbeat_due {
       heartbeat = Message.heartbeat(sent, Millis((now - connected_at).ms()))
@@ -40,17 +42,6 @@ pub fn serve_boat(edit connection: listener.Connection) {
 fn snapshot_lines(state: State) -> (Number, Text) {
   snapshot = state.snapshot()
   (snapshot.number, snapshot.lines())
-}
-
-// Returns the updates that follow `sent`, or none if some are no longer kept.
-fn update_lines(state: State, sent: Number) -> Text? {
-  var text = ""
-  for previous in sent..state.latest {
-    number = previous + 1
-    text.add(Message.update(number, try state.notice(number)).line())
-  }
-
-  text
 }
 
 // Waits until there's a notice after `sent`, or the time is up.

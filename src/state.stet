@@ -2,7 +2,7 @@
 import server/saved_state
 import server/store
 import /share/areas { Name, Notice, Number, Reason, Status, max_areas }
-import /share/wire { Snapshot }
+import /share/wire { Message, Snapshot }
 
 // A boat that falls further behind than this has to start again from a snapshot.
 pub const kept_notices = 1_000
@@ -33,6 +33,33 @@ pub type Refusal = area_exists | no_such_area | too_many_areas
 
 // Carries out an official's command, and returns the number of its notice.
 pub fn State.enter(edit self, command: Command) -> Number fails Refusal {
+  // An area that exists can always be closed. A refusal changes nothing.
+  claim if command is :close(area, _) { succeeds == (old @areas).has(area) }
+  claim if fails { identical(self, old self) }
+
+  // It changes the area that it names, and no other. Only a reopening makes that open.
+  claim if succeeds {
+    match command {
+      :add(area, reason) | :close(area, reason) => {
+        @areas.row(area) == some(:closed(reason)) and @areas.differs_only_at(old @areas, area)
+      }
+      :reopen(area) => @areas.row(area) is some(:open) and @areas.differs_only_at(old @areas, area)
+    }
+  }
+
+  // The change has a notice with the next number, and no earlier notice is rewritten.
+  claim if succeeds { result == @latest and @latest == old @latest + 1 }
+  claim if succeeds {
+    @notices.row(result) is some(it)
+      and it.area == command.area()
+      and @areas.row(it.area) == it.status
+  }
+
+  claim every number in 0..=old @latest {
+    @notices.row(number) == (old @notices).row(number)
+      or (@notices.row(number) is none and number <= @latest - kept_notices)
+  }
+
   notice = match command {
     :add(area, reason) => {
       if @areas.has(area) { fail Refusal.area_exists }
@@ -58,8 +85,29 @@ pub fn State.enter(edit self, command: Command) -> Number fails Refusal {
 }
 
 pub fn State.snapshot(self) -> Snapshot {
+  claim result.number == @latest
+  claim every area: Name { result.areas.get(area) == @areas.row(area) }
+
   Snapshot { number: @latest, areas: @areas.all().to_map() }
 }
 
-// Returns none if the notice hasn't been entered, or is no longer kept.
-pub fn State.notice(self, number: Number) -> Notice? { @notices.get(number) }
+// Returns an update for each notice after `sent`, or none if some are no longer kept.
+pub fn State.updates_after(self, sent: Number) -> List<Message>? {
+  require sent <= @latest
+  claim (result is none) == any number in sent..@latest { @notices.row(number + 1) is none }
+  claim if result is some(updates) {
+    updates.size == @latest - sent and every i, update in updates {
+      update is :update(number, notice)
+        and number == sent + 1 + i
+        and @notices.row(number) == notice
+    }
+  }
+
+  var updates = List<Message>()
+  for previous in sent..@latest {
+    number = previous + 1
+    updates.push(:update(number, try @notices.get(number)))
+  }
+
+  updates
+}
