@@ -1,0 +1,115 @@
+#!/usr/bin/env python3
+"""Runs the built programs on real sockets, with the most areas, many boats and some stalled ones."""
+import asyncio
+import os
+import signal
+import socket
+import time
+from asyncio.subprocess import PIPE, DEVNULL
+
+FEED = int(os.environ["PORT"])
+DESK = FEED + 1
+TOKEN = "0123456789abcdef0123"
+AREAS = [f"{i:064}" for i in range(2000)]
+REASON = "x" * 200
+processes = []
+
+
+async def launch(*command, **options):
+    environment = {**os.environ, "OFFICIALS": f"ann:{TOKEN}", "TOKEN": TOKEN}
+    process = await asyncio.create_subprocess_exec(*command, stdout=PIPE, env=environment, **options)
+    processes.append(process)
+    return process
+
+
+async def start_server():
+    arguments = ["--listen", f"127.0.0.1:{FEED}", "--desk", str(DESK)]
+    server = await launch(os.environ["PROGRAM"], *arguments, stderr=DEVNULL)
+    for _ in ["feed", "desk"]:
+        assert await server.stdout.readline(), "the server didn't start"
+    return server
+
+
+async def enter(commands):
+    """Has one official enter the commands, and returns the replies."""
+    reader, writer = await asyncio.open_connection("127.0.0.1", DESK)
+    writer.write("".join(f"{line}\n" for line in [f"TOKEN {TOKEN}", *commands]).encode())
+    assert await reader.readline() == b"OK\n"
+    replies = [(await reader.readline()).decode().strip() for _ in commands]
+    writer.close()
+    return replies
+
+
+async def enter_together(commands, first_number):
+    shares = await asyncio.gather(*(enter(commands[i::20]) for i in range(20)))
+    expected = {f"OK {first_number + i}" for i in range(len(commands))}
+    assert {reply for share in shares for reply in share} == expected
+
+
+async def connect_boat(number):
+    reader, writer = await asyncio.open_connection("127.0.0.1", FEED, limit=1 << 20)
+    snapshot = await reader.readuntil(b"HEARTBEAT")
+    assert snapshot.startswith(f"SNAPSHOT {number} 2000\n".encode())
+    assert snapshot.count(b"\nAREA ") == 2000
+    return reader, writer
+
+
+def connect_stalled_boat():
+    boat = socket.socket()
+    boat.setsockopt(socket.SOL_SOCKET, socket.SO_RCVBUF, 4096)
+    boat.connect(("127.0.0.1", FEED))
+    return boat
+
+
+async def wait_for_line(stream, start):
+    while not (line := await stream.readline()).startswith(start.encode()):
+        assert line, f"it ended before {start}"
+
+
+async def main():
+    server = await start_server()
+    await enter_together([f"ADD {area} {REASON}" for area in AREAS], 1)
+    assert await enter(["ADD one-more"]) == ["ERR too_many_areas"]
+
+    # These updates come to 6 MB, which is more than the system buffers for a stalled boat.
+    stalled = [connect_stalled_boat() for _ in range(20)]
+    await enter_together([f"CLOSE {area} {REASON}" for area in AREAS * 10], 2001)
+
+    boats = await asyncio.gather(*(connect_boat(22000) for _ in range(200)))
+    client = await launch(f"{os.environ['BIN']}/boat", "--server", f"127.0.0.1:{FEED}")
+    assert await enter([f"REOPEN {AREAS[0]}", f"REOPEN {AREAS[1]}"]) == ["OK 22001", "OK 22002"]
+    await wait_for_line(client.stdout, "-- current, at update 22002")
+
+    started = time.monotonic()
+    official = await launch(f"{os.environ['BIN']}/official", "--desk", str(DESK), "close", AREAS[0])
+    assert await official.wait() == 0
+    for reader, _ in boats:
+        await wait_for_line(reader, f"UPDATE 22003 {AREAS[0]} CLOSED\n")
+    await wait_for_line(client.stdout, f"CLOSED   {AREAS[0]}\n")
+    elapsed = time.monotonic() - started
+    print(f"a closure reached {len(boats)} boats in {elapsed:.3f} s, past {len(stalled)} stalled")
+    assert elapsed < 5
+
+    server.kill()
+    await server.wait()
+    await wait_for_line(client.stdout, f"UNKNOWN  {AREAS[1]}\n")
+    server = await start_server()
+    await wait_for_line(client.stdout, "-- current, at update 22003")
+
+    client.send_signal(signal.SIGINT)
+    last_board = (await client.communicate())[0].decode()
+    assert f"UNKNOWN  {AREAS[1]}\n" in last_board and "OPEN" not in last_board
+    server.terminate()
+    assert await server.wait() == 0
+
+
+async def run():
+    try:
+        await asyncio.wait_for(main(), 240)
+    finally:
+        for process in processes:
+            if process.returncode is None:
+                process.kill()
+
+
+asyncio.run(run())
