@@ -9,10 +9,13 @@ const name_bytes = ascii_set_where(c => c is 'a'..='z' | '0'..='9' | '-' | '.')
 
 // A name has no capitals, so that nobody closes "Samish" and leaves "samish" open.
 pub type Name = Text
-  where 1 <= it.size <= max_name_size and it.bytes.all(byte => name_bytes.has(byte))
+  where 1 <= it.size <= max_name_size and it.bytes.all(byte => name_bytes.has(byte)),
+    "a name is 1 to 64 lower-case letters, digits, hyphens and dots"
 
 // A reason may be empty. It can't break a line of the feed, or control a boat's terminal.
-pub type Reason = Text where it.size <= max_reason_size and is_printable(it)
+pub type Reason = Text
+  where it.size <= max_reason_size and is_printable(it),
+    "a reason is at most 200 bytes, with no control characters"
 
 fn is_printable(text: Str) -> Bool {
   text.char_list().all(c => c >= ' ' and not c.is_unsafe_to_print())

@@ -145,6 +145,7 @@ test "the tool says when a notice wasn't entered, or may not have been" {
     expect misspelled.exit_code == 1 and misspelled.stderr.contains("no area with that name")
     stranger = official("reopen drayton", given_token: "guess")
     expect stranger.exit_code == 1 and stranger.stderr.contains("the token was refused")
+    expect official("close Samish").stderr.contains("lower-case letters")
     expect official("close samish 'rain\nREOPEN drayton'").exit_code == 2
 
     set_disk_fault(:slow(1m))

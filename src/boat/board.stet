@@ -23,8 +23,8 @@ pub fn Board.show(edit self, view: View, now: Millis) {
   if text == @shown and not @is_terminal { return }
 
   start = if @is_terminal { clear_terminal } else { "" }
-  second = Moment.from_seconds(Clock.now().seconds())
-  Console.print("{start}{text}  {second}\n")
+  date = "{Clock.now()}"
+  Console.print("{start}{text}  {date.cut('.').0}Z\n")  // That leaves out the fraction of a second.
   @shown = text
 }
 

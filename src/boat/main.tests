@@ -111,6 +111,18 @@ test "a boat that's stopped leaves nothing shown as open" {
   })
 }
 
+test "a terminal's board is redrawn each second, with the time" {
+  scenarios.run(main, autostart: false, () => {
+    listen_at("feed", 9000)
+    boat = start_command("--server 127.0.0.1:9000", has_terminal: true)
+    wait(100ms)
+    expect not serve("{snapshot}HEARTBEAT 7 0\n")
+    wait(3s)
+    screen = boat.terminal_output().replace("\r", "")
+    expect screen.ends_with("\u{1b}[H\u{1b}[J{current}  2027-03-01T09:00:03Z\n\n")
+  })
+}
+
 test "a boat can show just some areas, and one that the feed lacks is unknown" {
   scenarios.run(main, autostart: false, () => {
     listen_at("feed", 9000)
