@@ -17,3 +17,23 @@
 5. A stalled boat never holds up notices to mine.
 6. A closure that the server has confirmed is never lost, even in a power cut.
 7. Only an official can close or reopen an area.
+
+## Other rules
+- An area has to be added before it can be closed, so a misspelled closure is refused.
+- A name is 1 to 64 lower-case letters, digits, hyphens and dots. A reason is optional, and is up to
+  200 bytes with no control characters. There can be 2,000 areas.
+- Closing a closed area replaces its reason. That takes a number, as does reopening an open one.
+- If the closure of an open area isn't saved within 2 seconds, all heartbeats stop until a notice for
+  that area is saved, so boats show unknown. A restart forgets this, so enter the closure again.
+- The server logs each notice with its official's name, and keeps only the latest 1,000 in its data.
+- A boat is disconnected if it's over 1,000 updates behind, if it sends anything, or if the server has
+  been unable to write to it for 30 seconds.
+- The server takes as many boats as its memory and file limits allow, at 640 KB each, and hangs up on
+  the rest. The desk has 64 places of its own, and hangs up after 15 idle minutes, a wrong token or a
+  line that isn't a command.
+- A snapshot alone opens nothing. A recent heartbeat has to follow it within 20 seconds.
+- The client tries again forever, after half a second at first and 10 seconds at most.
+- The client starts again from a snapshot within a second of waking from sleep, or of a change to its
+  machine's date. It also does so once a slow clock at the server has lost 15 seconds on one connection.
+- A client that's stopped by a signal leaves a board with nothing open. One that's frozen or killed
+  outright can't, so on a terminal the board's time ticks each second.
