@@ -23,8 +23,9 @@
 - A name is 1 to 64 lower-case letters, digits, hyphens and dots. A reason is optional, and is up to
   200 bytes with no control characters. There can be 2,000 areas.
 - Closing a closed area replaces its reason. That takes a number, as does reopening an open one.
-- If the closure of an open area isn't saved within 2 seconds, all heartbeats stop until a notice for
-  that area is saved, so boats show unknown. A restart forgets this, so enter the closure again.
+- If a closure fails, or isn't saved within 2 seconds, all heartbeats stop while its area is open, so
+  boats show unknown. That lasts until it's saved, or until a notice for that area that was entered
+  after the failure is saved. A restart forgets this, so enter the closure again.
 - The server logs each notice with its official's name, and keeps only the latest 1,000 in its data.
 - A boat is disconnected if it's over 1,000 updates behind, if it sends anything, or if the server has
   been unable to write to it for 30 seconds.

@@ -7,7 +7,7 @@ import server/listener
 import server/rules
 import /share/areas { Name, Reason }
 import ./state { Command, Refusal, database }
-import ./unsaved { Unsaved }
+import ./unsaved { Ticket, Unsaved }
 
 const max_line_size = 1_024
 
@@ -77,27 +77,26 @@ fn parse_reason(text: Str) -> Reason fails Mistake {
   Reason.of(text.trim()) else fail Mistake.bad_reason
 }
 
+// However a save ends, even by a panic, a closure that wasn't saved or refused counts as failed.
+unique type Attempt { ticket: Ticket } cleanup Unsaved.give_up(ticket)
+
 // Returns the reply.
 fn save(command: Command, official: Str) -> Text {
-  note_if_closing(command)
+  attempt = Attempt { ticket: Unsaved.begin(command, Clock.monotonic()) }
   number = database.change(rules.no_caller(), (state, _) => state.enter(command)) catch e {
     match e {
-      Refusal(refusal) => return "ERR {refusal.name}"
+      Refusal(refusal) => {
+        Unsaved.note_refused(attempt.ticket)
+        return "ERR {refusal.name}"
+      }
       error.Error(failure) => {
         Log.line("can't save {command} for {official}: {failure}")
-        note_if_closing(command)  // An earlier notice for the area may have been saved meanwhile.
         return if failure.had_no_effect() { "ERR not_saved" } else { "ERR maybe_saved" }
       }
     }
   }
 
-  Unsaved.remove(command.area())
+  Unsaved.note_saved(attempt.ticket, command.area())
   Log.line("notice {number} by {official}: {command}")
   "OK {number}"
-}
-
-fn note_if_closing(command: Command) {
-  if command is :close(area, _) and database.state().areas.get(area) is some(:open) {
-    Unsaved.add(area, Clock.monotonic())
-  }
 }

@@ -33,7 +33,7 @@ pub fn serve_boat(edit connection: listener.Connection) {
     sent = state.latest
     if now >= heartbeat_due {
       heartbeat = Message.heartbeat(sent, Millis((now - connected_at).ms()))
-      if not Unsaved.any_overdue(now) { text.add(heartbeat.line()) }
+      if not Unsaved.any_overdue(state, now) { text.add(heartbeat.line()) }
       heartbeat_due = now + heartbeat_interval
     }
   }

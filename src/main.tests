@@ -4,7 +4,7 @@ import server/scenarios {
   HostProcess, becomes_true, consistently, heal_network, host, partition, power_loss,
   set_disk_fault, start, wait,
 }
-import ./scenes { enter, set_up_areas, sign_in, token, with_server }
+import ./scenes { enter, send, set_up_areas, sign_in, token, with_server }
 
 with scenarios
 
@@ -100,6 +100,66 @@ test "nor while the disk hangs over it" {
     expect enter("CLOSE samish") == ""  // That waits for ten seconds.
     wait(12s)
     expect shows(boat, "UNKNOWN")
+  })
+}
+
+// Has ann enter a reopening of samish, which the disk takes a second to save.
+fn begin_slow_reopening() {
+  sign_in("bo")
+  set_disk_fault(:slow(1s))
+  expect send("ann", "REOPEN samish\n", 100ms) == ""
+}
+
+test "nor if the closure is entered while a reopening is being saved, and then hangs" {
+  with_boat(boat => {
+    if each(true, false) { expect enter("CLOSE samish") == "OK 4" }
+    begin_slow_reopening()
+    set_disk_fault(:slow(2m))
+    expect send("bo", "CLOSE samish\n", 100ms) == ""
+    expect send("ann", "", 2s).starts_with("OK") and shows(boat, "OPEN")
+
+    wait(22s)
+    expect consistently(1m, () => shows(boat, "UNKNOWN"))
+    expect send("bo", "", 1m).starts_with("OK")
+    expect becomes_true(30s, () => shows(boat, "CLOSED"))
+  })
+}
+
+test "nor if that closure fails, and the reopening is saved afterward" {
+  with_boat(boat => {
+    if each(true, false) { expect enter("CLOSE samish") == "OK 4" }
+    begin_slow_reopening()
+    set_disk_fault(:full)
+    expect enter("CLOSE samish", "bo") == "ERR not_saved"
+    expect send("ann", "", 2s).starts_with("OK") and shows(boat, "OPEN")
+
+    wait(22s)
+    expect consistently(1m, () => shows(boat, "UNKNOWN"))
+  })
+}
+
+test "nor after a failed sync, or a command for that area that's refused" {
+  with_boat(boat => {
+    set_disk_fault(:error)
+    expect enter("CLOSE samish") == "ERR maybe_saved"
+    set_disk_fault(:ok)
+    expect becomes_true(30s, () => enter("ADD samish") == "ERR area_exists")
+    wait(22s)
+    expect consistently(1m, () => shows(boat, "UNKNOWN"))
+
+    expect enter("REOPEN samish") == "OK 4"
+    expect becomes_true(30s, () => shows(boat, "OPEN"))
+  })
+}
+
+test "a closure that's slow, but saved in time, costs no heartbeat" {
+  with_server(() => {
+    set_up_areas()
+    expect send("boat", "").ends_with("HEARTBEAT 3 0\n")
+    wait(3.5s)
+    set_disk_fault(:slow(1.9s))
+    expect enter("CLOSE samish") == "OK 4"
+    expect send("boat", "") == "HEARTBEAT 3 5000\nUPDATE 4 samish CLOSED\n"
   })
 }
 

@@ -84,6 +84,8 @@ pub fn State.enter(edit self, command: Command) -> Number fails Refusal {
   @latest
 }
 
+pub fn State.is_open(self, area: Name) -> Bool { @areas.get(area) is some(:open) }
+
 pub fn State.snapshot(self) -> Snapshot {
   claim result.number == @latest
   claim every area: Name { result.areas.get(area) == @areas.row(area) }
