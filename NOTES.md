@@ -33,7 +33,8 @@
   the rest. The desk has 64 places of its own, and hangs up after 15 idle minutes, a wrong token or a
   line that isn't a command.
 - A snapshot alone opens nothing. A recent heartbeat has to follow it within 20 seconds.
-- The client tries again forever, after half a second at first and 10 seconds at most.
+- The client tries again forever, after half a second at first and 10 seconds at most. That's counted
+  from when a try fails, which takes 10 seconds if nothing answers, or 20 if the server stays silent.
 - The client starts again from a snapshot within a second of waking from sleep, or of a change to its
   machine's date. It also does so once a slow clock at the server has lost 15 seconds on one connection.
 - A client that's stopped by a signal leaves a board with nothing open. One that's frozen or killed

@@ -1,5 +1,7 @@
 import tasks
-import server/scenarios { checkpoint, connect_to, power_loss, set_disk_fault, start, write_bytes }
+import server/scenarios {
+  checkpoint, connect_to, power_loss, set_disk_fault, start, wait, write_bytes,
+}
 import ./scenes { enter, send, sign_in, token, with_server }
 
 with scenarios
@@ -66,6 +68,22 @@ test "officials who act at once get different numbers, and only one adds an area
       closed = tasks.map(officials, official => enter("CLOSE samish", official))
       expect closed.sorted() == ["OK 2", "OK 3", "OK 4"]
     })
+  })
+}
+
+test "the desk has 64 places, and an official who's idle for 15 minutes gives one up" {
+  with_server(() => {
+    for i in 0..64 { sign_in("official-{i}") }
+    connect_to("late", 7001)
+    reply = write_bytes("late", "TOKEN {token}\n", 10s)
+    expect reply.bytes() == "ERR busy\n" and reply.is_closed()
+
+    wait(14m)
+    expect enter("ADD samish", "official-0") == "OK 1"
+    wait(1m)
+    expect write_bytes("official-1", "", 1s).is_closed()
+    expect enter("REOPEN samish", "official-0") == "OK 2"
+    sign_in("later")
   })
 }
 

@@ -94,6 +94,22 @@ test "a boat that's too far behind is disconnected, and isn't sent a feed with a
   })
 }
 
+test "a boat is disconnected once nothing could be written to it for thirty seconds" {
+  with_server(() => {
+    set_up_areas()
+    for boat in ["stalled", "prompt"] { expect receive(boat).starts_with("SNAPSHOT 3") }
+    flood(4, hundreds: 4)  // This takes a second, and ends with the boat's buffer full.
+
+    (stall, is_dropped) = each((28s, false), (31s, true))
+    wait(stall)
+    reply = write_bytes("stalled", "", 1s)
+    expect reply.is_closed() == is_dropped
+    expect reply.bytes().contains("UPDATE 403 ") == not is_dropped
+    expect enter("REOPEN samish") == "OK 404"
+    expect without_heartbeats(receive("prompt")) == ["UPDATE 404 samish OPEN"]
+  })
+}
+
 test "the feed takes no commands" {
   with_server(() => {
     set_up_areas()

@@ -65,6 +65,16 @@ test "a boat that was frozen doesn't trust the heartbeats that piled up" {
   })
 }
 
+test "a boat starts again once the server's slow clock has lost fifteen seconds" {
+  with_boat(boat => {
+    scenarios.main_host().set_clock_speed(90)
+    wait(2m)
+    expect signs(boat) == ["UNKNOWN", "OPEN"]
+    wait(1m)
+    expect signs(boat) == ["UNKNOWN", "OPEN", "UNKNOWN", "OPEN"]
+  })
+}
+
 test "a boat recovers from the server's power cut" {
   with_boat(boat => {
     power_loss()

@@ -1,9 +1,12 @@
 #!/usr/bin/env python3
-"""Runs the built programs on real sockets, with the most areas, many boats and some stalled ones."""
+"""Runs the built programs on real sockets, with the most areas, stalled boats and a full feed."""
 import asyncio
+import contextlib
 import os
+import resource
 import signal
 import socket
+import tempfile
 import time
 from asyncio.subprocess import PIPE, DEVNULL
 
@@ -22,9 +25,9 @@ async def launch(*command, **options):
     return process
 
 
-async def start_server():
+async def start_server(**options):
     arguments = ["--listen", f"127.0.0.1:{FEED}", "--desk", str(DESK)]
-    server = await launch(os.environ["PROGRAM"], *arguments, stderr=DEVNULL)
+    server = await launch(os.environ["PROGRAM"], *arguments, stderr=DEVNULL, **options)
     for _ in ["feed", "desk"]:
         assert await server.stdout.readline(), "the server didn't start"
     return server
@@ -66,7 +69,7 @@ async def wait_for_line(stream, start):
         assert line, f"it ended before {start}"
 
 
-async def main():
+async def run_at_full_size():
     server = await start_server()
     await enter_together([f"ADD {area} {REASON}" for area in AREAS], 1)
     assert await enter(["ADD one-more"]) == ["ERR too_many_areas"]
@@ -103,9 +106,43 @@ async def main():
     assert await server.wait() == 0
 
 
+def allow_few_files():
+    resource.setrlimit(resource.RLIMIT_NOFILE, (512, 512))
+
+
+async def run_with_a_full_feed():
+    server = await start_server(cwd=tempfile.mkdtemp(dir="."), preexec_fn=allow_few_files)
+    assert await enter(["ADD samish", "REOPEN samish"]) == ["OK 1", "OK 2"]
+
+    # There are more boats than the server has files, so it has to hang up on some.
+    boats = []
+    for _ in range(600):
+        reader, writer = await asyncio.open_connection("127.0.0.1", FEED)
+        with contextlib.suppress(ConnectionResetError):
+            if await reader.readline() == b"SNAPSHOT 2 1\n":
+                boats.append((reader, writer))
+                continue
+        writer.close()
+    print(f"the feed was full at {len(boats)} boats")
+    assert 200 <= len(boats) < 512
+
+    # Every place at the desk still works, and no boat has lost its place to a later one.
+    officials = [await asyncio.open_connection("127.0.0.1", DESK) for _ in range(63)]
+    for reader, writer in officials:
+        writer.write(f"TOKEN {TOKEN}\n".encode())
+        assert await reader.readline() == b"OK\n"
+    assert await enter(["CLOSE samish"]) == ["OK 3"]
+    for reader, _ in boats:
+        await wait_for_line(reader, "UPDATE 3 samish CLOSED\n")
+
+    server.terminate()
+    assert await server.wait() == 0
+
+
 async def run():
     try:
-        await asyncio.wait_for(main(), 240)
+        await asyncio.wait_for(run_at_full_size(), 240)
+        await asyncio.wait_for(run_with_a_full_feed(), 60)
     finally:
         for process in processes:
             if process.returncode is None:

@@ -103,9 +103,33 @@ test "a snapshot that's cut short or names an area twice opens nothing" {
   })
 }
 
+// Hangs up on each of the boat's next tries, and returns how long it paused before each.
+fn pauses_between_tries(count: Size) -> List<Duration> {
+  List.filled_by(count, _ => {
+    hang_up()
+    began = Clock.monotonic()
+    expect write_bytes("feed", "nonsense\n", 1m).is_closed()
+    Clock.monotonic() - began
+  })
+}
+
+test "a boat tries again within half a second at first, and never pauses for over ten" {
+  with_live_boat(boat => {
+    pauses = pauses_between_tries(40)
+    expect pauses[0] <= 500ms and pauses.all(pause => pause <= 10s)
+    expect pauses[5..].all(pause => pause >= 5s)  // Nor does it pester a server that's in trouble.
+
+    // Once it has been current, it's quick again.
+    hang_up()
+    expect not write_bytes("feed", "{snapshot}HEARTBEAT 7 0\n", 11s).is_closed()
+    expect board(boat) == current
+    expect pauses_between_tries(1)[0] <= 500ms
+  })
+}
+
 test "a boat that's stopped leaves nothing shown as open" {
   with_live_boat(boat => {
-    boat.signal(each(:int, :term))
+    boat.signal(each(:int, :term, :hup, :quit))
     expect boat.wait_for_exit(1s) == 0
     expect board(boat) == "{doubtful}not connected --"
   })
