@@ -1,4 +1,6 @@
 // The feed's messages, and the lines of text that carry them. README.md has an example.
+part wire_proofs
+
 import ./areas { Name, Notice, Number, Reason, Status, max_areas }
 
 pub const heartbeat_interval = 5s
@@ -13,14 +15,66 @@ pub data Snapshot { number: Number, areas: Map<Name, Status> }
 // one from one that was held up.
 pub type Message = update(number: Number, notice: Notice) | heartbeat(latest: Number, sent: Millis)
 
+// ## The format
+// This is what claims go by. Each line is given without its line break.
+
+pub spec fn head_line(number: Int, count: Int) -> [u8] {
+  "SNAPSHOT " + decimal(number) + " " + decimal(count)
+}
+
+pub spec fn area_line(area: Name, status: Status) -> [u8] { "AREA " + notice_words(area, status) }
+
+pub spec fn message_line(message: Message) -> [u8] {
+  match message {
+    :update(number, notice) => {
+      "UPDATE " + decimal(number) + " " + notice_words(notice.area, notice.status)
+    }
+    :heartbeat(latest, sent) => "HEARTBEAT " + decimal(latest) + " " + decimal(sent)
+  }
+}
+
+spec fn notice_words(area: Name, status: Status) -> [u8] {
+  match status {
+    :open => area + " OPEN"
+    :closed(reason) => if reason.size == 0 { area + " CLOSED" } else { area + " CLOSED " + reason }
+  }
+}
+
+pub spec fn areas_text(entries: [MapEntry<Name, Status>]) -> [u8] {
+  entries.flat_map(entry => area_line(entry.key, entry.value) + "\n")
+}
+
+pub spec fn snapshot_text(snapshot: Snapshot) -> [u8] {
+  head_line(snapshot.number, snapshot.areas.size) + "\n" + areas_text(snapshot.areas.entry_list())
+}
+
+// A reader gets such a line back whole, and takes no part of it for another.
+pub spec fn is_one_line(line: [u8]) -> Bool {
+  is_utf8(line) and line.size <= max_line_size and not line.has('\n') and not line.has('\r')
+}
+
+// ## Writing
+
 pub fn Snapshot.lines(self) -> Text {
+  claim result == snapshot_text(self)
+
   var text = "SNAPSHOT {@number} {@areas.size}\n"
-  for area, status in @areas { text.add("AREA {area} {status_words(status)}\n") }
+  spec var done = 0
+  for area, status in @areas {
+    invariant 0 <= done <= @areas.size and done + _rest.size() == @areas.size
+    invariant text
+      == head_line(@number, @areas.size) + "\n" + areas_text(@areas.entry_list()[..done])
+
+    text.add("AREA {area} {status_words(status)}\n")
+    spec done += 1
+  }
 
   text
 }
 
 pub fn Message.line(self) -> Text {
+  claim result == message_line(self) + "\n"
+
   match self {
     :update(number, notice) => "UPDATE {number} {notice.area} {status_words(notice.status)}\n"
     :heartbeat(latest, sent) => "HEARTBEAT {latest} {sent}\n"
@@ -41,6 +95,10 @@ pub const max_line_size = 512
 
 // Returns the snapshot's number, and how many lines of areas follow.
 pub fn parse_snapshot_head(line: [u8]) -> (Number, Size)? {
+  claim every number: Number, count: Size {
+    if line == head_line(number, count) and count <= max_areas { result == (number, count) }
+  }
+
   ["SNAPSHOT", number, count] = (try line.utf8()).split(' ').list() else return none
   area_count = try count.parse_digits(10)
   if area_count > max_areas { return none }
@@ -48,10 +106,22 @@ pub fn parse_snapshot_head(line: [u8]) -> (Number, Size)? {
 }
 
 pub fn parse_area(line: [u8]) -> Notice? {
+  claim every notice: Notice {
+    if line == area_line(notice.area, notice.status) { result == notice }
+  } by {
+    area_line_is_whole(notice.area, notice.status)
+  }
+
   parse_notice(try (try line.utf8()).strip_prefix("AREA "))
 }
 
 pub fn parse_message(line: [u8]) -> Message? {
+  claim every message: Message {
+    if line == message_line(message) { result == message }
+  } by {
+    message_line_is_whole(message)
+  }
+
   (kind, fields) = (try line.utf8()).cut(' ')
   (number, rest) = (try fields).cut(' ')
   match kind {
@@ -61,9 +131,19 @@ pub fn parse_message(line: [u8]) -> Message? {
   }
 }
 
-fn parse_number(text: Str) -> Number? { Number.of(try text.parse_digits(10)) }
+fn parse_number(text: Str) -> Number? {
+  claim every number: Number {
+    if text == decimal(number) { result == number }
+  }
+
+  Number.of(try text.parse_digits(10))
+}
 
 fn parse_notice(text: Str) -> Notice? {
+  claim every notice: Notice {
+    if text == notice_words(notice.area, notice.status) { result == notice }
+  }
+
   (area, words) = text.cut(' ')
   (word, reason) = (try words).cut(' ')
   status: Status = match word {
