@@ -2,6 +2,7 @@
 import server/saved_state
 import server/store
 import /share/areas { Name, Notice, Number, Reason, Status, max_areas }
+import /share/history { is_from, is_snapshot_of, status_after }
 import /share/wire { Message, Snapshot }
 
 // A boat that falls further behind than this has to start again from a snapshot.
@@ -18,7 +19,31 @@ pub State is store.Tables
 pub const database = saved_state.Database<State>.new()
 
 pub State is saved_state.Stored {
-  fn rules(_before: State, _after: State, edit _tx: saved_state.Tx) {}
+  fn rules(before: State, after: State, edit _tx: saved_state.Tx) {
+    // Whatever code makes a change, it adds one notice to the history.
+    proved require after.is_next_after(before)
+  }
+}
+
+// It's what these notices lead to, from a server that had none.
+pub spec fn State.follows(self, notices: [Notice]) -> Bool {
+  @latest == notices.size
+    and (every area: Name {
+      @areas.row(area) == status_after(notices, notices.size, area)
+    })
+    and every number: Int {
+      if @notices.row(number) is some(notice) {
+        1 <= number <= @latest and notices[number - 1] == notice
+      }
+    }
+}
+
+pub proof fn a_new_server_has_no_history() { claim State {}.follows([]) }
+
+spec fn State.is_next_after(self, before: State) -> Bool {
+  @notices.row(@latest) is some(notice) and every notices: List<Notice> {
+    if before.follows(notices) { @follows(notices + [notice]) }
+  }
 }
 
 pub type Command = add(Name, Reason) | close(Name, Reason) | reopen(Name)
@@ -26,6 +51,13 @@ pub type Command = add(Name, Reason) | close(Name, Reason) | reopen(Name)
 pub fn Command.area(self) -> Name {
   match self {
     :add(area, _) | :close(area, _) | :reopen(area) => area
+  }
+}
+
+pub spec fn Command.notice(self) -> Notice {
+  match self {
+    :add(area, reason) | :close(area, reason) => Notice { area, status: :closed(reason) }
+    :reopen(area) => Notice { area, status: :open }
   }
 }
 
@@ -60,6 +92,12 @@ pub fn State.enter(edit self, command: Command) -> Number fails Refusal {
       or (@notices.row(number) is none and number <= @latest - kept_notices)
   }
 
+  // So the state goes on following the history.
+  claim if succeeds { @is_next_after(old self) }
+  claim every notices: List<Notice> {
+    if succeeds and (old self).follows(notices) { @follows(notices + [command.notice()]) }
+  }
+
   notice = match command {
     :add(area, reason) => {
       if @areas.has(area) { fail Refusal.area_exists }
@@ -77,6 +115,13 @@ pub fn State.enter(edit self, command: Command) -> Number fails Refusal {
     }
   }
 
+  prove every notices: List<Notice>, area: Name {
+    status_after(notices + [notice], notices.size, area)
+      == status_after(notices, notices.size, area)
+  } by {
+    history.the_past_is_fixed(notices, [notice], notices.size, area)
+  }
+
   @latest += 1
   @areas.put(notice.area, notice.status)
   @notices.put(@latest, notice)
@@ -89,6 +134,9 @@ pub fn State.is_open(self, area: Name) -> Bool { @areas.get(area) is some(:open)
 pub fn State.snapshot(self) -> Snapshot {
   claim result.number == @latest
   claim every area: Name { result.areas.get(area) == @areas.row(area) }
+  claim every notices: List<Notice> {
+    if @follows(notices) { is_snapshot_of(notices, result) }
+  }
 
   Snapshot { number: @latest, areas: @areas.all().to_map() }
 }
@@ -102,6 +150,12 @@ pub fn State.updates_after(self, sent: Number) -> List<Message>? {
       update is :update(number, notice)
         and number == sent + 1 + i
         and @notices.row(number) == notice
+    }
+  }
+
+  claim every notices: List<Notice> {
+    if @follows(notices) and result is some(updates) {
+      every update in updates { is_from(notices, update) }
     }
   }
 

@@ -2,26 +2,12 @@
 //
 // Nothing here runs. It's a proof about View, for any history of notices at the server, and a
 // network that may lose, repeat, reorder and delay whatever follows the snapshot.
-import /share/areas { Name, Notice, Status }
+import /share/areas { Name, Notice }
+import /share/history { is_from, is_snapshot_of, status_after }
 import /share/wire { Message, Millis, Snapshot }
 import ./view { View }
 
 pub data Arrival { message: Message, at: Millis }
-
-// An area's status at the server, once the first `count` notices have been entered.
-pub spec fn status_after(history: [Notice], count: Int, area: Name) -> Status? {
-  if count <= 0 or count > history.size { return none }
-  notice = history[count - 1]
-  if notice.area == area { notice.status } else { status_after(history, count - 1, area) }
-}
-
-pub spec fn is_from(history: [Notice], message: Message) -> Bool {
-  if message is :update(number, notice) {
-    1 <= number <= history.size and history[number - 1] == notice
-  } else {
-    true
-  }
-}
 
 // It's a heartbeat that was sent, and arrived, under 20 seconds before `now`. The server had then
 // entered no notice past `number`.
@@ -33,10 +19,7 @@ pub spec fn vouches(arrival: Arrival, number: Int, now: Int) -> Bool {
 }
 
 pub fn view_after(history: [Notice], snapshot: Snapshot, at: Millis, arrivals: [Arrival]) -> View {
-  proved require every area: Name {
-    snapshot.areas.get(area) == status_after(history, snapshot.number, area)
-  }
-
+  proved require is_snapshot_of(history, snapshot)
   proved require every arrival in arrivals { is_from(history, arrival.message) }
 
   // A boat always has every area as the server had it at the boat's number.
