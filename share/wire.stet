@@ -48,6 +48,10 @@ pub spec fn snapshot_text(snapshot: Snapshot) -> [u8] {
   head_line(snapshot.number, snapshot.areas.size) + "\n" + areas_text(snapshot.areas.entry_list())
 }
 
+pub spec fn messages_text(messages: [Message]) -> [u8] {
+  messages.flat_map(message => message_line(message) + "\n")
+}
+
 // A reader gets such a line back whole, and takes no part of it for another.
 pub spec fn is_one_line(line: [u8]) -> Bool {
   is_utf8(line) and line.size <= max_line_size and not line.has('\n') and not line.has('\r')
@@ -79,6 +83,15 @@ pub fn Message.line(self) -> Text {
     :update(number, notice) => "UPDATE {number} {notice.area} {status_words(notice.status)}\n"
     :heartbeat(latest, sent) => "HEARTBEAT {latest} {sent}\n"
   }
+}
+
+pub fn lines(messages: [Message]) -> Text {
+  claim result == messages_text(messages)
+
+  var text = ""
+  for message in messages { text.add(message.line()) }
+
+  text
 }
 
 fn status_words(status: Status) -> Text {

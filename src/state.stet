@@ -32,9 +32,12 @@ pub spec fn State.follows(self, notices: [Notice]) -> Bool {
       @areas.row(area) == status_after(notices, notices.size, area)
     })
     and every number: Int {
-      if @notices.row(number) is some(notice) {
-        1 <= number <= @latest and notices[number - 1] == notice
-      }
+      @notices.row(number)
+        == if max(@latest - kept_notices, 0) < number <= @latest {
+          some(notices[number - 1])
+        } else {
+          none
+        }
     }
 }
 
