@@ -14,6 +14,8 @@ data Options {
 
 Options is cli.Cli { areas as "AREA" }
 
+claim never uses Stdout except [Board.show, cli.read]
+
 fn main() {
   options = cli.read<Options>("boat")
   var board = Board(options.areas)
