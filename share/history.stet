@@ -25,6 +25,17 @@ pub spec fn is_from(history: [Notice], message: Message) -> Bool {
   }
 }
 
+// All that one connection carries, beside the history that it's about.
+pub spec data Feed { history: List<Notice>, snapshot: Snapshot, messages: List<Message> }
+
+pub spec fn Feed.is_true(self) -> Bool {
+  is_snapshot_of(@history, @snapshot) and every message in @messages { is_from(@history, message) }
+}
+
+pub spec fn Feed.text(self) -> [u8] {
+  wire.snapshot_text(@snapshot) + wire.messages_text(@messages)
+}
+
 // Later notices don't change what was true.
 pub proof fn the_past_is_fixed(history: [Notice], later: [Notice], count: Int, area: Name) {
   require count <= history.size

@@ -65,7 +65,6 @@ pub fn Snapshot.lines(self) -> Text {
   var text = "SNAPSHOT {@number} {@areas.size}\n"
   spec var done = 0
   for area, status in @areas {
-    invariant 0 <= done <= @areas.size and done + _rest.size() == @areas.size
     invariant text
       == head_line(@number, @areas.size) + "\n" + areas_text(@areas.entry_list()[..done])
 
@@ -109,7 +108,9 @@ pub const max_line_size = 512
 // Returns the snapshot's number, and how many lines of areas follow.
 pub fn parse_snapshot_head(line: [u8]) -> (Number, Size)? {
   claim every number: Number, count: Size {
-    if line == head_line(number, count) and count <= max_areas { result == (number, count) }
+    if line == head_line(number, count) {
+      result == if count <= max_areas { some((number, count)) } else { none }
+    }
   }
 
   ["SNAPSHOT", number, count] = (try line.utf8()).split(' ').list() else return none

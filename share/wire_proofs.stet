@@ -33,3 +33,31 @@ proof fn words_are_short(area: Name, status: Status) {
 
   if status is :closed(reason) { areas.has_no_line_break(reason) }
 }
+
+// A reader that has got to the start of a line gets that line next.
+pub proof fn reads_the_line(done: [u8], got: [u8], had_crlf: Bool, line: [u8], rest: [u8]) {
+  spec ending = if had_crlf { "\r\n" } else { "\n" }
+  claim if is_one_line(line)
+      and not got.has('\n')
+      and (done + got + ending).is_prefix_of(done + line + "\n" + rest) {
+    got == line and not had_crlf
+  }
+}
+
+// After the snapshot, whatever lies between two line breaks is one of the messages.
+pub proof fn line_is_a_message(start: [u8], messages: [Message], done: [u8], line: [u8]) {
+  decreases messages.size
+  claim if done.size >= start.size
+      and done.last() == some('\n')
+      and not line.has('\n')
+      and (done + line + "\n").is_prefix_of(start + messages_text(messages)) {
+    any message in messages { line == message_line(message) }
+  }
+
+  if messages.size > 0 {
+    first = message_line(messages[0])
+    message_line_is_whole(messages[0])
+    prove messages_text(messages) == first + "\n" + messages_text(messages[1..])
+    line_is_a_message(start + first + "\n", messages[1..], done, line)
+  }
+}

@@ -1,4 +1,6 @@
 // Follows the feed, and connects again for a fresh snapshot whenever it can't be trusted.
+part link_proofs
+
 import backoff
 import net
 import settings
@@ -6,6 +8,7 @@ import system
 import tasks
 import server/listener
 import /share/areas { Name, Status }
+import /share/history { Feed }
 import /share/wire { Millis, Snapshot, max_line_size }
 import ./board { Board }
 import ./stopwatch { Stopwatch }
@@ -22,6 +25,11 @@ Garbled is Shown {
 
 // Runs until it's canceled, and leaves nothing shown as open.
 pub fn follow(server: settings.Peer, edit board: Board) {
+  // Whenever it isn't following a connection, the last board that it drew has nothing open.
+  claim before follow_until_trouble(_, _, _, _) { shows_trouble() }
+  claim before backoff.Backoff.wait(_, _) { shows_trouble() }
+  claim shows_trouble()
+
   var view = View.before_connecting()
   var retries = backoff.Backoff.new(system.no_limit, first_delay: 500ms, max_delay: 10s)
   board.show(view, 0)
@@ -36,19 +44,37 @@ pub fn follow(server: settings.Peer, edit board: Board) {
   }
 }
 
+spec fn shows_trouble() -> Bool {
+  last Board.show(_, shown, _) returned _ and shown.trouble is not none
+}
+
 fn follow_until_trouble(
   server: settings.Peer,
   edit view: View,
   edit board: Board,
   edit retries: backoff.Backoff,
 ) {
-  // This has to come before connecting, so that the server's count starts after ours.
+  claim if succeeds { shows_trouble() }
+
+  // Each board is drawn from what this connection has brought, by the latest reading of the clock.
+  claim before Board.show(_, shown, now) {
+    last Stopwatch.read returned now
+      and last receive_buffered(connection, _, _) returned _
+      and is_made_from(shown, connection.consumed)
+  }
+
+  // The stopwatch starts before connecting, so that the server's count starts after ours.
+  claim before net.connect(_, _) { Stopwatch.start called }
+  claim Stopwatch.start.calls.size <= 1
+
   var stopwatch = Stopwatch.start()
   socket = net.connect(server.host, server.port)
   var connection = listener.wrap_outgoing(socket.id(), Duration.from_ms(fresh_for_ms))
   snapshot = read_snapshot(edit connection)
   view = View(snapshot, stopwatch.read())
   loop {
+    invariant is_made_from(view, connection.consumed)
+
     now = stopwatch.read()
     receive_buffered(edit connection, edit view, now)
     view.notice_silence(now)
@@ -61,13 +87,38 @@ fn follow_until_trouble(
   }
 }
 
+// The bytes are whole lines. If they're the start of a true feed, then they take in its snapshot,
+// and the view is true to it.
+pub spec fn is_made_from(view: View, bytes: [u8]) -> Bool {
+  bytes.last() == some('\n') and every feed: Feed {
+    if feed.is_true() and bytes.is_prefix_of(feed.text()) {
+      bytes.size >= wire.snapshot_text(feed.snapshot).size and view.is_true_to(feed)
+    }
+  }
+}
+
 // Nothing is shown as open meanwhile, so on a slow link this may take as long as lines keep coming.
 fn read_snapshot(edit connection: listener.Connection) -> Snapshot {
-  (number, count) = wire.parse_snapshot_head(connection.read_line(max_line_size))
-    else fail Garbled {}
+  proved require connection.consumed.is_empty() and not connection.needs_crlf()
+  claim if succeeds { connection.consumed.last() == some('\n') }
+  claim every feed: Feed {
+    if succeeds and connection.consumed.is_prefix_of(feed.text()) {
+      result == feed.snapshot and connection.consumed == wire.snapshot_text(feed.snapshot)
+    }
+  }
+
+  head = connection.read_line(max_line_size)
+  proof head_comes_first(head, connection.had_crlf)
+  (number, count) = wire.parse_snapshot_head(head) else fail Garbled {}
   var areas = Map<Name, Status>()
-  for _ in 0..count {
-    notice = wire.parse_area(connection.read_line(max_line_size)) else fail Garbled {}
+  for done in 0..count {
+    invariant not connection.needs_crlf() and areas.size == done
+    invariant is_partway(connection.consumed, number, count, areas)
+
+    spec earlier = connection.consumed
+    line = connection.read_line(max_line_size)
+    proof area_comes_next(earlier, number, count, areas, line, connection.had_crlf)
+    notice = wire.parse_area(line) else fail Garbled {}
     if areas.has(notice.area) { fail Garbled {} }
     areas[notice.area] = notice.status
   }
@@ -77,7 +128,13 @@ fn read_snapshot(edit connection: listener.Connection) -> Snapshot {
 
 // Gives the view each whole line that has arrived. It doesn't wait.
 fn receive_buffered(edit connection: listener.Connection, edit view: View, now: Millis) {
+  proved require is_made_from(view, connection.consumed)
+  claim if succeeds { is_made_from(view, connection.consumed) }
+
   while connection.buffered().find('\n') is some(end) {
+    invariant is_made_from(view, connection.consumed)
+
+    proof message_comes_next(connection.consumed, connection.buffered()[..end])
     view.receive(wire.parse_message(connection.buffered()[..end]) else fail Garbled {}, now)
     connection.skip(end + 1)
   }

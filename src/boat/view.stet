@@ -3,6 +3,7 @@
 must not panic
 
 import /share/areas { Name, Number, Reason, Status }
+import /share/history { Feed, status_after }
 import /share/wire { Message, Millis, Snapshot }
 
 // A heartbeat is recent for this long after it was sent. That's four times their interval.
@@ -25,8 +26,26 @@ pub type View {
   claim every method {
     if old @trouble is not none { identical(self, old self) }
   }
+  claim every method except [receive] { identical(self, View { ..old self, trouble: @trouble }) }
+
+// It has every area as the server had it at the view's number. It's only live for 20 seconds from
+// the time in one of the feed's heartbeats, and has every notice that that one counted.
+pub spec fn View.is_true_to(self, feed: Feed) -> Bool {
+  (every area: Name {
+    @areas.get(area) == status_after(feed.history, @number, area)
+  })
+    and if @has_heartbeat {
+      any message in feed.messages {
+        message is :heartbeat(latest, sent) and latest <= @number and @silent_at <= sent + 20_000
+      }
+    }
+}
 
 pub fn View.new(take snapshot: Snapshot, now: Millis) -> View {
+  claim every feed: Feed {
+    if feed.is_true() and feed.snapshot == snapshot { result.is_true_to(feed) }
+  }
+
   View { areas: snapshot.areas, number: snapshot.number, silent_at: now + fresh_for_ms }
 }
 
@@ -76,6 +95,12 @@ pub fn View.receive(edit self, message: Message, now: Millis) {
   // A heartbeat that's in order and recent does its job.
   claim if @trouble is none and message is :heartbeat(_, sent) {
     if now < sent - old @server_lead + 20_000 { @is_live(now) }
+  }
+
+  claim every feed: Feed {
+    if feed.is_true() and feed.messages.has(message) and (old self).is_true_to(feed) {
+      @is_true_to(feed)
+    }
   }
 
   @notice_silence(now)
