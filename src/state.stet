@@ -41,7 +41,12 @@ pub spec fn State.follows(self, notices: [Notice]) -> Bool {
     }
 }
 
-pub proof fn a_new_server_has_no_history() { claim State {}.follows([]) }
+// A new store starts from this too.
+pub fn State.new() -> State {
+  claim result.follows([])
+
+  State {}
+}
 
 spec fn State.is_next_after(self, before: State) -> Bool {
   @notices.row(@latest) is some(notice) and every notices: List<Notice> {
