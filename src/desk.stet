@@ -5,8 +5,9 @@ import server/auth_throttle
 import server/config
 import server/listener
 import server/rules
-import /share/areas { Name, Reason }
-import ./state { Command, Refusal, database }
+import server/saved_state { Database }
+import /share/areas { Name, Number, Reason }
+import ./state { Command, Refusal, State, database }
 import ./unsaved { Ticket, Unsaved }
 
 const max_line_size = 1_024
@@ -20,6 +21,20 @@ pub const options: listener.Options = listener.Options {
 }
 
 pub fn serve_official(edit connection: listener.Connection, officials: config.Tokens) {
+  // A command is only saved if it's the line that was just read, from someone who has signed in.
+  claim before save(command, official) {
+    (any auth_throttle.verify_token_text(_, _, tokens) returned :valid(name) {
+      identical(tokens, officials) and name == official
+    })
+      and last listener.Connection.read_line returned line
+      and last parse_command(line) returned command
+  }
+
+  // Anyone else learns only that they were refused.
+  claim before listener.Connection.send(_, bytes) {
+    auth_throttle.verify_token_text returned :valid(_) or bytes == "ERR denied\n"
+  }
+
   official = authenticate(edit connection, officials) else return connection.send("ERR denied\n")
   connection.send("OK\n")
   loop {
@@ -60,6 +75,9 @@ fn authenticate(edit connection: listener.Connection, officials: config.Tokens) 
 type Mistake = bad_command | bad_name | bad_reason
 
 fn parse_command(line: [u8]) -> Command fails Mistake {
+  // Nothing else is taken for a reopening.
+  claim if succeeds and result is :reopen(area) { line.trim() == "REOPEN " + area }
+
   text = line.utf8() else fail Mistake.bad_command
   (verb, arguments) = text.trim().cut(' ')
   (name, reason) = (arguments else fail Mistake.bad_command).cut(' ')
@@ -82,6 +100,22 @@ unique type Attempt { ticket: Ticket } cleanup Unsaved.give_up(ticket)
 
 // Returns the reply.
 fn save(command: Command, official: Str) -> Text {
+  // It says OK exactly when the store has saved this command's notice, and gives its number.
+  claim result.starts_with("OK") == (Database<State>.change<Number> returned _)
+  claim every Database<State>.change<Number> returned number { result == "OK {number}" }
+  claim before State.enter(_, entered) { entered == command }
+
+  // A closure is noted before the save begins, and only its own success or refusal takes it off.
+  claim before Database.change(_, _, _) { Unsaved.begin(command) returned _ }
+  claim before Unsaved.note_saved(ticket, area) {
+    Database.change returned _ and Unsaved.begin returned ticket and area == command.area()
+  }
+
+  claim before Unsaved.note_refused(ticket) { Unsaved.begin returned ticket }
+  claim if result == "ERR not_saved" or result == "ERR maybe_saved" {
+    Unsaved.note_refused never called
+  }
+
   attempt = Attempt { ticket: Unsaved.begin(command, Clock.monotonic()) }
   number = database.change(rules.no_caller(), (state, _) => state.enter(command)) catch e {
     match e {

@@ -2,7 +2,7 @@ import tasks
 import server/scenarios {
   checkpoint, connect_to, power_loss, set_disk_fault, start, wait, write_bytes,
 }
-import ./scenes { enter, send, sign_in, token, with_server }
+import ./scenes { enter, second_token, send, set_up_areas, sign_in, token, with_server }
 
 with scenarios
 
@@ -55,6 +55,34 @@ test "only an official can enter a notice" {
 
     sign_in("ann")
     expect enter("ADD samish") == "OK 1"
+  })
+}
+
+test "a notice is logged under the name whose token was used" {
+  with_server(() => {
+    sign_in("ann")
+    connect_to("dee", 7001)
+    expect send("dee", "TOKEN {second_token}\n") == "OK\n"
+    since = checkpoint()
+    expect enter("ADD samish", "dee") == "OK 1"
+    expect since.was_logged("dee") and not since.was_logged("ann")
+  })
+}
+
+test "no token turns up in a reply, the feed, the log or the data, even if it's mistyped" {
+  with_server(() => {
+    since = checkpoint()
+    set_up_areas()
+    connect_to("stranger", 7001)
+    heard = [
+      send("stranger", each("TOKEN {token}x\n", "TOKEN {token[..19]}\n", "TOKN {token}\n")),
+      send("boat", ""),
+      enter("TOKEN {token}"),
+    ]
+    for secret in [token[..19], second_token] {
+      expect heard.all(text => not text.contains(secret)) and not since.was_logged(secret)
+      expect scenarios.count_files_containing(secret) == 0
+    }
   })
 }
 

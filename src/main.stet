@@ -18,6 +18,10 @@ data Options is cli.Cli {
   data: cli.File?,      // the folder that holds the areas (data by default)
 }
 
+// The desk is the only way to change the saved state.
+claim never uses saved_state.Database.change except [desk.save]
+claim never uses desk.save except [desk.serve_official]
+
 fn serve_boats(address: net.Address) {
   has_listened = listener.serve(
     address.host,

@@ -5,11 +5,18 @@ import ./main
 import ./official/main as official_tool
 
 pub const token = "ann-0123456789abcdef"
+pub const second_token = "dee-fedcba9876543210"
 
 pub fn with_server(scene: fn()) {
   scenarios.run(
     main.main,
-    settings: ["OFFICIALS=ann:{token}", "--listen", "0.0.0.0:8090", "--desk", "7001"],
+    settings: [
+      "OFFICIALS=ann:{token},dee:{second_token}",
+      "--listen",
+      "0.0.0.0:8090",
+      "--desk",
+      "7001",
+    ],
     other_programs: name => if name == "boat" { boat.main() } else { official_tool.main() },
     scene,
   )
