@@ -196,6 +196,111 @@ test "whatever fails, no boat shows an area as open twenty seconds after its clo
   })
 }
 
+fn number_in(reply: Str) -> Int? { (try reply.trim().strip_prefix("OK ")).to_int() }
+
+// Has ann enter one command and bo the next, and returns their replies and whether they overlapped.
+fn enter_close_together(first: Str, second: Str) -> (Text, Text, Bool) {
+  early = send("ann", "{first}\n", 100ms)
+  reply = enter(second, "bo")
+  (if early.is_empty() { send("ann", "", 10s) } else { early }, reply, early.is_empty())
+}
+
+test "however a closure races a reopening on a bad disk, no boat is left showing open" {
+  with_boat(boat => {
+    if each(true, false) { expect enter("CLOSE samish") == "OK 4" }
+    is_closure_first = each(true, false)
+    sign_in("bo")
+    since = scenarios.checkpoint()
+    set_disk_fault(:slow(1s), optional: true)
+    (first, second, overlapped) = simulate(only: [:error, :slow], () => {
+      commands = ["CLOSE samish", "REOPEN samish"]
+      enter_close_together(commands[Int(not is_closure_first)], commands[Int(is_closure_first)])
+    })
+
+    (closure, reopening) = if is_closure_first { (first, second) } else { (second, first) }
+
+    wait(35s)
+    snapshot = send("other", "")
+    is_saved_open = snapshot.contains("AREA samish OPEN")
+    if number_in(closure) is some(closed) {
+      expect is_saved_open == snapshot.starts_with("SNAPSHOT {closed + 1} ")
+    }
+
+    // The simulation may kill the server after a failed sync, and a restart forgets the closure.
+    is_forgotten = since.output().contains("feed on")
+    is_replaced = is_closure_first and not overlapped and number_in(reopening) is not none
+    is_in_doubt = number_in(closure) is none and not is_forgotten and not is_replaced
+    expect shows(boat, "OPEN") == (is_saved_open and not is_in_doubt)
+  })
+}
+
+type Area = samish | drayton
+type Action = add(Area) | close(Area) | reopen(Area) | reconnect | restart | fill_disk | free_disk
+type Actions = List<Action> where it.size <= 10
+
+// What the spec and NOTES.md say, with no numbers or messages.
+data Model {
+  is_open: Map<Area, Bool> = Map(),
+  lost_closures: Set<Area> = Set(),
+  is_disk_full: Bool = false,
+}
+
+fn Model.sign(self, area: Area) -> Str {
+  is_in_doubt = @lost_closures.any(lost => @is_open.get(lost) == true)
+  match @is_open.get(area) {
+    some(false) => "CLOSED"
+    some(true) if not is_in_doubt => "OPEN"
+    else => "UNKNOWN"
+  }
+}
+
+fn Model.enter(edit self, verb: Str, area: Area) {
+  reply = enter("{verb} {area.name}")
+  is_valid = @is_open.has(area) == (verb != "ADD")
+  expect reply.starts_with("OK") == (is_valid and not @is_disk_full)
+  if reply.starts_with("OK") {
+    @is_open[area] = verb == "REOPEN"
+    @lost_closures.swap_remove(area)
+  } else if verb == "CLOSE" and is_valid {
+    @lost_closures.add(area)
+  }
+}
+
+test "a boat's board agrees with a plain model" (actions: Actions) {
+  with_server(() => {
+    sign_in("ann")
+    expect enter("ADD samish") == "OK 1" and enter("REOPEN samish") == "OK 2"
+    var model = Model { is_open: Map.of_pairs([(Area.samish, true)]) }
+    boat = host("boat").start_command("--server server:8090 samish drayton", program: "boat")
+    for action in actions {
+      match action {
+        :add(area) => model.enter("ADD", area)
+        :close(area) => model.enter("CLOSE", area)
+        :reopen(area) => model.enter("REOPEN", area)
+        :reconnect => host("boat").pause(25s)
+        :restart => {
+          power_loss()
+          set_disk_fault(:ok)
+          start([])
+          sign_in("ann")
+          model = Model { is_open: model.is_open }
+        }
+        :fill_disk | :free_disk => {
+          model.is_disk_full = action is :fill_disk
+          set_disk_fault(if model.is_disk_full { :full } else { :ok }, optional: true)
+        }
+      }
+
+      wait(35s)
+      output = boat.stdout()
+      for area in Area.all {
+        line = output.lines().last_where(it => it.contains(area.name)) else ""
+        expect line.cut(' ').0 == model.sign(area)
+      }
+    }
+  })
+}
+
 fn official(arguments: Str, given_token: Str = token) -> scenarios.CommandResult {
   scenarios.run_command("TOKEN={given_token} --desk 7001 {arguments}", program: "official")
 }
