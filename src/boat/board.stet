@@ -10,6 +10,7 @@ pub type Board {
   chosen: List<Name>,  // If this is empty, the board shows every area.
   is_terminal: Bool,
   shown: Text = "",
+  problem: LogLine? = none,  // This is logged again after each redraw that wipes it.
 }
 
 pub fn Board.new(take chosen: List<Name>) -> Board {
@@ -35,6 +36,14 @@ pub fn Board.show(edit self, view: View, now: Millis) {
   start = if @is_terminal { clear_terminal } else { "" }
   Console.print("{start}{text}{time_words(Clock.now())}")
   @shown = text
+  if view.trouble is not :disconnected { @problem = none }
+  if @problem is some(problem) { Log.line(problem) }
+}
+
+// Logs why there's no feed. On a terminal, that stays below the board until there is one.
+pub fn Board.report(edit self, take problem: LogLine) {
+  Log.line(problem)
+  if @is_terminal and Terminal.is_terminal(:error) { @problem = problem }
 }
 
 // This leaves out the fraction of a second.

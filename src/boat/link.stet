@@ -27,7 +27,7 @@ Garbled is Shown {
 pub fn follow(server: settings.Peer, edit board: Board) {
   // Whenever it isn't following a connection, the last board that it drew has nothing open.
   claim before follow_until_trouble(_, _, _, _) { shows_trouble() }
-  claim before backoff.Backoff.wait(_, _) { shows_trouble() }
+  claim before while_ticking(_, view, _) { view.trouble is not none and shows_trouble() }
   claim shows_trouble()
 
   var view = View.before_connecting()
@@ -37,11 +37,23 @@ pub fn follow(server: settings.Peer, edit board: Board) {
     follow_until_trouble(server, edit view, edit board, edit retries) catch e {
       view.disconnect()
       board.show(view, 0)  // With trouble, the time makes no difference.
-      if not tasks.is_canceled() { Log.line("no feed: {e}") }
+      if not tasks.is_canceled() { board.report("no feed: {e}") }
     }
 
-    if not retries.wait() { return }
+    if not while_ticking(edit board, view, () => retries.wait()) { return }
   }
+}
+
+// Redraws the board while it waits for `work`, so that a terminal's time ticks without a feed too.
+fn while_ticking<R: Any, E>(edit board: Board, view: View, work: fn() -> R fails E) -> R fails E {
+  tasks.cancel_when_with(
+    edit board,
+    work,
+    lent => loop {
+      lent.show(view, 0)
+      if tasks.sleep(redraw_interval) is not :woke { return }
+    },
+  )
 }
 
 spec fn shows_trouble() -> Bool {
@@ -54,13 +66,16 @@ fn follow_until_trouble(
   edit board: Board,
   edit retries: backoff.Backoff,
 ) {
-  claim if succeeds { shows_trouble() }
+  proved require view.trouble is not none
+  claim if succeeds { view.trouble is not none and shows_trouble() }
 
-  // Each board is drawn from what this connection has brought, by the latest reading of the clock.
+  // A board that may have something open is drawn from what this connection has brought, by the
+  // latest reading of the clock.
   claim before Board.show(_, shown, now) {
-    last Stopwatch.read returned now
-      and last receive_buffered(connection, _, _) returned _
-      and is_made_from(shown, connection.consumed)
+    shown.trouble is not none
+      or (last Stopwatch.read returned now
+        and last receive_buffered(connection, _, _) returned _
+        and is_made_from(shown, connection.consumed))
   }
 
   // The stopwatch starts before connecting, so that the server's count starts after ours.
@@ -68,9 +83,9 @@ fn follow_until_trouble(
   claim Stopwatch.start.calls.size <= 1
 
   var stopwatch = Stopwatch.start()
-  socket = net.connect(server.host, server.port)
+  socket = while_ticking(edit board, view, () => net.connect(server.host, server.port))
   var connection = listener.wrap_outgoing(socket.id(), Duration.from_ms(fresh_for_ms))
-  snapshot = read_snapshot(edit connection)
+  snapshot = while_ticking(edit board, view, () => read_snapshot(edit connection))
   view = View(snapshot, stopwatch.read())
   loop {
     invariant is_made_from(view, connection.consumed)

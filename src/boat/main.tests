@@ -147,6 +147,17 @@ test "a terminal's board is redrawn each second, with the time" {
   })
 }
 
+test "its time also ticks while the server refuses it, or sends no snapshot" {
+  scenarios.run(main, autostart: false, () => {
+    if each(true, false) { listen_at("feed", 9000) }
+    boat = start_command("--server 127.0.0.1:9000", has_terminal: true)
+    wait(59.5s)
+    screen = boat.terminal_output()
+    for second in 0..60 { expect screen.contains("T09:00:{second.zero_pad(2)}Z") }
+    expect screen.split_text("\u{1b}[J").last() is some(latest) and latest.contains("no feed: ")
+  })
+}
+
 test "a boat can show just some areas, and one that the feed lacks is unknown" {
   scenarios.run(main, autostart: false, () => {
     listen_at("feed", 9000)
