@@ -30,19 +30,4 @@ pub type Number = Int where 0 <= it
 
 pub proof fn has_no_line_break(reason: Reason) {
   claim not reason.bytes.has('\n') and not reason.bytes.has('\r')
-
-  prove every c in utf8_chars(reason) { c >= 32 }
-  prove every at, byte in reason.bytes { byte >= 32 } by {
-    if byte < 32 {
-      utf8_chars_around(reason, at, c => c >= 32)
-      ascii_is_a_char(reason, at)
-    }
-  }
-}
-
-proof fn ascii_is_a_char(text: [u8], at: Int) {
-  require is_utf8(text), 0 <= at < text.size, text[at] < 128
-  claim utf8_chars(text).has(Int(text[at]))
-
-  utf8_chars_cut(text, at)
 }

@@ -33,8 +33,6 @@ pub fn run_server(earlier: [Command], events: [Event]) -> Run {
 
   var server = State.new(), notices = List<Notice>(), saved_at = List<Millis>()
   for command in earlier {
-    invariant server.follows(notices) and saved_at.size == notices.size
-
     // allow(lost-edit): this state only stands in for the store.
     enter(edit server, command, 0, edit notices, edit saved_at)
   }
@@ -44,7 +42,8 @@ pub fn run_server(earlier: [Command], events: [Event]) -> Run {
   spec var messages: List<Message> = []
   for event in events {
     invariant server.follows(notices) and saved_at.size == notices.size
-    invariant snapshot.number <= number <= server.latest
+
+    // What has been sent is a true feed, which is all that the boat's proofs ask.
     invariant Feed { history: notices, snapshot, messages }.is_true()
     invariant Feed { history: notices, snapshot, messages }.text() == sent
     invariant every message in messages { is_timely(message, saved_at, clock) }
@@ -112,7 +111,6 @@ proof fn open_is_fair(run: Run, whole: Feed, clock: Int) {
       is_fairly_open(run, area, now)
     }
   } by {
-    prove shown.is_true_to(whole)
     comes_from_a_notice(run.notices, shown.number, area)
   }
 }

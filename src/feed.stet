@@ -48,7 +48,6 @@ pub fn serve_boat(edit connection: listener.Connection) {
   var heartbeat_due = connected_at
   loop {
     invariant is_next_to_send(text) and ends_at(sent)
-    invariant Clock.monotonic returned connected_at
 
     connection.send(replace(edit text, ""))
     wait_for_notice(edit connection, sent, heartbeat_due - Clock.monotonic())

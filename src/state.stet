@@ -127,6 +127,7 @@ pub fn State.enter(edit self, command: Command) -> Number fails Refusal {
     status_after(notices + [notice], notices.size, area)
       == status_after(notices, notices.size, area)
   } by {
+    // The other areas keep the statuses that the shorter history gave them.
     history.the_past_is_fixed(notices, [notice], notices.size, area)
   }
 
