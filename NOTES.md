@@ -26,6 +26,8 @@
 - If a closure fails, or isn't saved within 2 seconds, all heartbeats stop while its area is open, so
   boats show unknown. That lasts until it's saved, or until a notice for that area that was entered
   after the failure is saved. A restart forgets this, so enter the closure again.
+- The desk takes one connection's commands in turn, so one that's sent behind a save that hangs hasn't
+  been entered yet. out/official makes a connection for each.
 - The server logs each notice with its official's name, and keeps only the latest 1,000 in its data.
 - A boat is disconnected if it's over 1,000 updates behind, if it sends anything, or if the server has
   been unable to write to it for 30 seconds.
