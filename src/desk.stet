@@ -103,6 +103,7 @@ fn save(command: Command, official: Str) -> Text {
   // It says OK exactly when the store has saved this command's notice, and gives its number.
   claim result.starts_with("OK") == (Database<State>.change<Number> returned _)
   claim every Database<State>.change<Number> returned number { result == "OK {number}" }
+  claim Database.change called
   claim before State.enter(_, entered) { entered == command }
 
   // A closure is noted before the save begins, and only its own success or refusal takes it off.

@@ -128,13 +128,16 @@ proof fn comes_from_a_notice(notices: [Notice], count: Int, area: Name) {
 test "the run that's proved about sends what the real server does" {
   events: List<Event> = [
     :send_heartbeat,
+    :wait(1_000),
     :enter(:close("samsih", "")),
     :enter(:close("samish", "algae")),
     :send_updates,
-    :wait(5_000),
+    :wait(4_000),
     :send_heartbeat,
   ]
   run = run_server([:add("samish", ""), :reopen("samish")], events)
   expect run.sent
     == "SNAPSHOT 2 1\nAREA samish OPEN\nHEARTBEAT 2 0\nUPDATE 3 samish CLOSED algae\nHEARTBEAT 3 5000\n"
+  expect run.notices.map(notice => notice.status) == [:closed(""), :open, :closed("algae")]
+  expect run.saved_at == [0, 0, 1_000]
 }

@@ -19,7 +19,7 @@ pub const options: listener.Options = listener.Options {
 
 pub fn serve_boat(edit connection: listener.Connection) {
   // The boat is sent one snapshot and then each batch of news, once and in order, and nothing else.
-  claim State.snapshot.calls.size <= 1
+  claim State.snapshot.calls.size <= 1 and listener.Connection.send called
   claim before listener.Connection.send(_, bytes) { is_next_to_send(bytes) }
 
   // It never waits with something unsent, and each batch starts where the last thing that it sent

@@ -206,6 +206,7 @@ fn enter_close_together(first: Str, second: Str) -> (Text, Text, Bool) {
 }
 
 test "however a closure races a reopening on a bad disk, no boat is left showing open" {
+  set_time_limit(120s)
   with_boat(boat => {
     if each(true, false) { expect enter("CLOSE samish") == "OK 4" }
     is_closure_first = each(true, false)

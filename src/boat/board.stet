@@ -22,6 +22,7 @@ pub fn Board.new(take chosen: List<Name>) -> Board {
 pub fn Board.show(edit self, view: View, now: Millis) {
   // It prints this view's board and the time, unless that's the board that it printed last.
   claim @shown == render(view, @chosen, now) and @chosen == old @chosen
+  claim render returned _
   claim Console.print called or @shown == old @shown
   claim before Console.print(printed) {
     last render returned text

@@ -145,6 +145,7 @@ fn read_snapshot(edit connection: listener.Connection) -> Snapshot {
 fn receive_buffered(edit connection: listener.Connection, edit view: View, now: Millis) {
   proved require is_made_from(view, connection.consumed)
   claim if succeeds { is_made_from(view, connection.consumed) }
+  claim if succeeds { not connection.buffered().has('\n') }
 
   while connection.buffered().find('\n') is some(end) {
     invariant is_made_from(view, connection.consumed)
