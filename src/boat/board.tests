@@ -49,9 +49,12 @@ fn Wheelhouse.announce(edit self, index: Int, status: Status) {
 fn Wheelhouse.pass(edit self, seconds: Int) {
   for _ in 0..seconds {
     send("HEARTBEAT {@number} {(Clock.monotonic() - @began).ms()}\n")
-    wait(900ms)
+    @look_after(900ms)
   }
+}
 
+fn Wheelhouse.look_after(edit self, pause: Duration) {
+  wait(pause)
   output = @boat.terminal_output()
   _ = @pane.push(output.bytes[@bytes_seen..])
   @bytes_seen = output.size
@@ -73,5 +76,47 @@ test "scrolling back doesn't find a closed area shown as open" {
     house.pass(30)
     expect house.lines_from(0).any(line => line.starts_with("-- current, at update 1 --"))
     expect not house.lines_from(0).has("OPEN     area-00")
+  })
+}
+
+type Columns = Int where 20 <= it <= 120
+type Rows = Int where 2 <= it <= 50
+type AreaCount = Int where 1 <= it <= 60
+
+fn Wheelhouse.resize(edit self, columns: Columns, rows: Rows) {
+  @pane.resize(columns, rows)
+  @boat.resize(columns, rows)
+}
+
+type Step = close(u8) | reopen(u8) | resize(Columns, Rows) | lose_feed | stop
+type Steps = List<Step> where it.size <= 8
+
+test "no line in a terminal or its scrollback says OPEN for an area that isn't" (
+  count: AreaCount,
+  steps: Steps,
+) {
+  with_terminal(List.filled(count, Status.open), house => {
+    var is_open = List.filled(count, true)
+    for step in steps + [:stop] {
+      match step {
+        :close(pick) | :reopen(pick) => {
+          index = Int(pick) % count
+          is_open[index] = step is :reopen(..)
+          house.announce(index, if is_open[index] { :open } else { :closed("algae") })
+        }
+        :resize(columns, rows) => house.resize(columns, rows)
+        :lose_feed => wait(21s)
+        :stop => house.boat.signal(:int)
+      }
+
+      has_feed = step is not :lose_feed | :stop
+      if has_feed { house.pass(2) } else { house.look_after(1s) }
+      fair_lines = List.filled_by(count, i => if is_open[i] { "OPEN     {name_of(i)}" } else { "" })
+      for line in house.lines_from(0) {
+        if line.starts_with("OPEN") { expect has_feed and fair_lines.has(line) }
+      }
+
+      if not has_feed { return }
+    }
   })
 }
