@@ -39,5 +39,7 @@
   from when a try fails, which takes 10 seconds if nothing answers, or 20 if the server stays silent.
 - The client starts again from a snapshot within a second of waking from sleep, or of a change to its
   machine's date. It also does so once a slow clock at the server has lost 15 seconds on one connection.
+- On a terminal, the board has the whole screen, leaves nothing in the scrollback, and is taken away
+  when the client ends. After a client is killed outright, `reset` brings the usual screen back.
 - A client that's stopped by a signal leaves a board with nothing open. One that's frozen or killed
   outright can't, so on a terminal the board's time ticks each second.

@@ -5,6 +5,8 @@ import /share/wire { Millis }
 import ./view { Sign, View }
 
 const clear_terminal = "\u{1b}[H\u{1b}[J"
+const to_alternate_screen = "\u{1b}[?1049h"
+const to_normal_screen = "\u{1b}[?1049l"
 
 pub type Board {
   chosen: List<Name>,  // If this is empty, the board shows every area.
@@ -15,6 +17,16 @@ pub type Board {
 
 pub fn Board.new(take chosen: List<Name>) -> Board {
   Board { chosen, is_terminal: Terminal.is_terminal(:output) }
+}
+
+// A terminal's normal screen keeps what scrolls off it, where an old board would go on saying OPEN.
+// So boards are drawn on its alternate screen, which keeps nothing.
+pub fn Board.put_up(self) {
+  if @is_terminal { Stdout.write(to_alternate_screen) }
+}
+
+pub fn Board.take_down(self) {
+  if @is_terminal { Stdout.write(to_normal_screen) }
 }
 
 // A pipe gets a new board at each change. A terminal's is redrawn every time, so that its clock

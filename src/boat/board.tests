@@ -79,6 +79,14 @@ test "scrolling back doesn't find a closed area shown as open" {
   })
 }
 
+test "a boat that's stopped gives the terminal back as it was" {
+  with_terminal([:open], house => {
+    house.boat.signal(:int)
+    house.look_after(1s)
+    expect house.lines_from(0).all(line => line.is_empty())
+  })
+}
+
 type Columns = Int where 20 <= it <= 120
 type Rows = Int where 2 <= it <= 50
 type AreaCount = Int where 1 <= it <= 60

@@ -14,14 +14,16 @@ data Options {
 
 Options is cli.Cli { areas as "AREA" }
 
-claim never uses Stdout except [Board.show, cli.read]
+claim never uses Stdout except [Board.put_up, Board.show, Board.take_down, cli.read]
 
 fn main() {
   options = cli.read<Options>("boat")
   var board = Board(options.areas)
 
-  // The last board stays on the screen, so a signal has to let it be redrawn.
+  // The last board mustn't be left with anything open, so a signal has to let it be redrawn.
   _ = sockets.until_signal([:term, :int, :hup, :quit], 2s, () => {
+    board.put_up()
     link.follow(options.server, edit board)
+    board.take_down()
   })
 }
