@@ -70,6 +70,8 @@ fn Wheelhouse.lines_from(self, first: Size) -> List<Text> {
   text.lines().map(line => "{line}")
 }
 
+fn Wheelhouse.screen(self) -> List<Text> { @lines_from(@pane.lines_scrolled) }
+
 test "scrolling back doesn't find a closed area shown as open" {
   with_terminal(List.filled(40, Status.open), house => {
     house.announce(0, :closed("algae"))
@@ -126,5 +128,18 @@ test "no line in a terminal or its scrollback says OPEN for an area that isn't" 
 
       if not has_feed { return }
     }
+  })
+}
+
+test "the closure of the first of forty areas comes into sight" {
+  with_terminal(List.filled(40, Status.open), house => {
+    house.announce(0, :closed("algae"))
+    var was_seen = false
+    for _ in 0..15 {
+      house.pass(1)
+      was_seen = was_seen or house.screen().has("CLOSED   area-00: algae")
+    }
+
+    expect was_seen
   })
 }
