@@ -1,7 +1,7 @@
 // What the crew can see on a terminal, which an emulator works out from the real boat's output.
 import extra/tui { Pane }
 import server/scenarios { HostProcess, listen_at, start_command, wait, write_bytes }
-import /share/areas { Notice, Status }
+import /share/areas { Notice, Reason, Status }
 import /share/wire { Message, Snapshot }
 import ./main
 
@@ -141,5 +141,49 @@ test "the closure of the first of forty areas comes into sight" {
     }
 
     expect was_seen
+  })
+}
+
+type Letters = Int where 0 <= it <= 110
+type WideCharacters = Int where 0 <= it <= 30  // Each takes two columns.
+type Sample = open | closed(Letters, WideCharacters)
+type Samples = List<Sample> where it.size <= 40
+
+// These are the smallest that have room for the longest line, as well as the heading and a problem.
+type RoomyColumns = Columns where it >= 40
+type RoomyRows = Rows where it >= 14
+
+test "every area's whole line comes into sight, and the heading never leaves it" (
+  samples: Samples,
+  columns: RoomyColumns,
+  rows: RoomyRows,
+  has_feed: Bool,
+) {
+  var statuses = List<Status>(), unseen = List<Text>()
+  for index, sample in samples {
+    if sample is :closed(letters, wide) {
+      reason = "x".repeat(letters) + "貝".repeat(wide)
+      statuses.push(:closed(Reason(reason)))
+      unseen.push("CLOSED   {name_of(index)}{if reason.is_empty() { "" } else { ": " }}{reason}")
+    } else {
+      statuses.push(:open)
+      unseen.push("{if has_feed { "OPEN   " } else { "UNKNOWN" }}  {name_of(index)}")
+    }
+  }
+
+  with_terminal(statuses, house => {
+    house.resize(columns, rows)
+    if not has_feed { scenarios.close("feed") }
+
+    // That's long enough for each area to have five seconds to itself.
+    for _ in 0..=5 * samples.size {
+      if has_feed { house.pass(1) } else { house.look_after(1s) }
+      screen = house.screen()
+      expect screen.any(line => line.starts_with(if has_feed { "-- current" } else { "-- NOT" }))
+      unseen.retain(line => not screen.has(line))
+      if unseen.is_empty() { break }
+    }
+
+    expect unseen == []
   })
 }
