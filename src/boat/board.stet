@@ -2,21 +2,24 @@
 import unix
 import /share/areas { Name, has_no_line_break }
 import /share/wire { Millis }
+import ./pages { Page, Screen }
 import ./view { Sign, View }
 
 const clear_terminal = "\u{1b}[H\u{1b}[J"
 const to_alternate_screen = "\u{1b}[?1049h"
 const to_normal_screen = "\u{1b}[?1049l"
+const max_heading_size = 66  // This includes the time.
 
 pub type Board {
   chosen: List<Name>,  // If this is empty, the board shows every area.
   is_terminal: Bool,
+  started: MonotonicTime,
   shown: Text = "",
   problem: LogLine? = none,  // This is logged again after each redraw that wipes it.
 }
 
 pub fn Board.new(take chosen: List<Name>) -> Board {
-  Board { chosen, is_terminal: Terminal.is_terminal(:output) }
+  Board { chosen, is_terminal: Terminal.is_terminal(:output), started: Clock.monotonic() }
 }
 
 // A terminal's normal screen keeps what scrolls off it, where an old board would go on saying OPEN.
@@ -33,24 +36,55 @@ pub fn Board.take_down(self) {
 // shows the crew if the program has frozen.
 pub fn Board.show(edit self, view: View, now: Millis) {
   // It prints this view's board and the time, unless that's the board that it printed last.
-  claim @shown == render(view, @chosen, now) and @chosen == old @chosen
-  claim render returned _
+  claim @chosen == old @chosen
+  claim last Board.page returned page and @shown == render(view, page.areas, now)
+  claim if not old @is_terminal { @shown == render(view, listed(view, @chosen), now) }
   claim Console.print called or @shown == old @shown
   claim before Console.print(printed) {
-    last render returned text
+    last Board.page returned page
       and any Clock.now returned date {
-        printed == (if old @is_terminal { clear_terminal } else { "" }) + text + time_words(date)
+        printed
+          == (if old @is_terminal { clear_terminal } else { "" })
+            + render(view, page.areas, now)
+            + time_words(date)
+            + page.label()
       }
   }
 
-  text = render(view, @chosen, now)
+  page = @page(view, now)
+  text = render(view, page.areas, now)
   if text == @shown and not @is_terminal { return }
 
   start = if @is_terminal { clear_terminal } else { "" }
-  Console.print("{start}{text}{time_words(Clock.now())}")
+  Console.print("{start}{text}{time_words(Clock.now())}{page.label()}")
   @shown = text
   if view.trouble is not :disconnected { @problem = none }
   if @problem is some(problem) { Log.line(problem) }
+}
+
+// Returns the areas to draw now. A pipe gets them all.
+fn Board.page(self, view: View, now: Millis) -> Page {
+  areas = listed(view, @chosen)
+  if not @is_terminal { return Page { areas } }
+
+  // Below the areas come the heading, the page's label, any problem and the cursor.
+  screen = Screen.measure()
+  problem_size = @problem.map(problem => "{problem}".size) else 0
+  room = screen.rows - screen.height_of(max_heading_size) - screen.height_of(problem_size) - 2
+  pages.page_at(
+    Clock.monotonic() - @started,
+    areas,
+    room,
+    area => screen.height_of(row(area, view.sign(area, now)).size - 1),
+  )
+}
+
+fn listed(view: View, chosen: [Name]) -> List<Name> {
+  claim every area: Name {
+    result.has(area) == if chosen.is_empty() { view.areas.has(area) } else { chosen.has(area) }
+  }
+
+  if chosen.is_empty() { view.areas.keys().sorted() } else { copy chosen }
 }
 
 // Logs why there's no feed. On a terminal, that stays below the board until there is one.
@@ -71,18 +105,17 @@ pub spec fn opens_only(text: [u8], view: View, now: Millis) -> Bool {
   }
 }
 
-// The heading comes last, so that it stays in sight when the areas don't all fit.
-pub fn render(view: View, chosen: [Name], now: Millis) -> Text {
+// The heading comes last, so that it stays in sight even on a terminal that's too small for a line.
+pub fn render(view: View, areas: [Name], now: Millis) -> Text {
   claim opens_only(result, view, now)
 
-  // Each area that it should show has its line.
+  // Each area has its line.
   claim every area: Name {
-    if chosen.has(area) or (chosen.is_empty() and view.areas.has(area)) {
+    if areas.has(area) {
       result.bytes.parts('\n').has(row_words(area, view.sign(area, now)))
     }
   }
 
-  areas = if chosen.is_empty() { view.areas.keys().sorted() } else { copy chosen }
   var text = ""
   for done, area in areas {
     invariant text == rows_text(view, areas[..done], now)

@@ -187,3 +187,17 @@ test "every area's whole line comes into sight, and the heading never leaves it"
     expect unseen == []
   })
 }
+
+test "pages say how many there are, and turn every five seconds" {
+  with_terminal(List.filled(22, Status.open), house => {
+    for label in ["page 1 of 2", "page 2 of 2", "page 1 of 2"] {
+      expect house.screen().has(label)
+      house.pass(5)
+    }
+
+    house.resize(80, 25)
+    house.pass(1)
+    expect house.screen().count(line => line.starts_with("OPEN")) == 22
+    expect not house.screen().any(line => line.starts_with("page"))
+  })
+}
