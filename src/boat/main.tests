@@ -135,6 +135,14 @@ test "a boat that's stopped leaves nothing shown as open" {
   })
 }
 
+test "nor does one that's sent Ctrl-Z" {
+  with_live_boat(boat => {
+    boat.signal(:tstp)
+    wait(1s)
+    expect board(boat) == "{doubtful}not connected --"
+  })
+}
+
 test "a terminal's board is redrawn each second, with the time" {
   scenarios.run(main, autostart: false, () => {
     listen_at("feed", 9000)
