@@ -41,5 +41,5 @@
   machine's date. It also does so once a slow clock at the server has lost 15 seconds on one connection.
 - On a terminal, the board has the whole screen, leaves nothing in the scrollback, and is taken away
   when the client ends. After a client is killed outright, `reset` brings the usual screen back.
-- A client that's stopped by a signal leaves a board with nothing open. One that's frozen or killed
-  outright can't, so on a terminal the board's time ticks each second.
+- A signal ends the client, even Ctrl-Z, and leaves nothing shown as open. One that's killed outright
+  or frozen, as by Ctrl-S, can't redraw, so on a terminal the board's time ticks each second.

@@ -2,6 +2,8 @@
 import cli
 import settings
 import sockets
+import tasks
+import unix { SignalKind }
 import /share/areas { Name }
 import ./board { Board }
 import ./link
@@ -16,14 +18,28 @@ Options is cli.Cli { areas as "AREA" }
 
 claim never uses Stdout except [Board.put_up, Board.show, Board.take_down, cli.read]
 
+const requests_to_stop: List<SignalKind> = [:term, :int, :hup, :quit, :xcpu]
+const harmless: List<SignalKind> = [:winch, :chld, :cont]
+
+// Left alone, these would end the program at once, or for Ctrl-Z, freeze it.
+const other_signals: List<SignalKind> = SignalKind.all.filter(kind => {
+  kind.can_be_received and not requests_to_stop.has(kind) and not harmless.has(kind)
+})
+
 fn main() {
   options = cli.read<Options>("boat")
   var board = Board(options.areas)
 
   // The last board mustn't be left with anything open, so a signal has to let it be redrawn.
-  _ = sockets.until_signal([:term, :int, :hup, :quit], 2s, () => {
-    board.put_up()
-    link.follow(options.server, edit board)
-    board.take_down()
+  _ = sockets.until_signal(requests_to_stop, 2s, () => {
+    sockets.receive_signals(other_signals, signals => {
+      board.put_up()
+      _ = tasks.cancel_when_with(
+        edit board,
+        () => signals.next(),
+        lent => link.follow(options.server, edit lent),
+      )
+      board.take_down()
+    })
   })
 }
