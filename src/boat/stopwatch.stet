@@ -15,12 +15,20 @@ pub ClockJumped is Shown {
 }
 
 pub fn Stopwatch.start() -> Stopwatch {
+  claim last Clock.monotonic returned now and result.started == now
+
   now = Clock.monotonic()
   Stopwatch { started: now, last_time: now, last_date: Clock.now() }
 }
 
 // A date that goes back fails too, or it could cancel out a sleep that follows it.
 pub fn Stopwatch.read(edit self) -> Millis fails ClockJumped {
+  // It's the time since the start, so a heartbeat ages as fast as the clock runs.
+  claim @started == old @started
+  claim if succeeds {
+    last Clock.monotonic returned now and result == (now - @started).ms()
+  }
+
   now = Clock.monotonic()
   date = Clock.now()
   unexplained = (date - @last_date) - (now - @last_time)
