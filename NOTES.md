@@ -6,6 +6,15 @@
 - **Must a boat be able to tell the real server from an impostor?** The spec asks for plain TCP, so
   the feed is public and unsigned. On a network that isn't trusted, it needs a tunnel.
 - **Are areas ever renamed or retired?** The spec doesn't say, so they aren't. A retired one stays closed.
+- **After a restart, should areas be open straight away?** They are. So if a closure couldn't be saved
+  and the server is restarted, boats go from unknown back to open until it's entered again. The
+  alternative is to send no heartbeats after a start until an official says so, even after a power cut.
+- **Should any hung save stop the heartbeats?** Only a closure of an open area does. One that's sent
+  behind another hung command on the same connection isn't seen, so boats show its area as open while
+  the disk hangs. The alternative makes every area unknown whenever a save takes over 2 seconds.
+- **Who may take the feed's places?** Anyone, for as long as they like. One machine on the server's own
+  network can take them all, and new boats then show unknown. A limit for each address would stop
+  that, but would also limit boats that share a tunnel.
 
 ## Rules that must always hold
 1. My boat shows an area as open only if it has every update since its snapshot, and they leave it open.
