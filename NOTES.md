@@ -1,20 +1,7 @@
 # Notes
 
 ## Open questions
-- **Can an area be closed for two reasons at once?** The spec gives an area one status, so the latest
-  notice wins. An official who reopens after rain also lifts a colleague's closure for algae.
-- **Must a boat be able to tell the real server from an impostor?** The spec asks for plain TCP, so
-  the feed is public and unsigned. On a network that isn't trusted, it needs a tunnel.
-- **Are areas ever renamed or retired?** The spec doesn't say, so they aren't. A retired one stays closed.
-- **After a restart, should areas be open straight away?** They are. So if a closure couldn't be saved
-  and the server is restarted, boats go from unknown back to open until it's entered again. The
-  alternative is to send no heartbeats after a start until an official says so, even after a power cut.
-- **Should any hung save stop the heartbeats?** Only a closure of an open area does. One that's sent
-  behind another hung command on the same connection isn't seen, so boats show its area as open while
-  the disk hangs. The alternative makes every area unknown whenever a save takes over 2 seconds.
-- **Who may take the feed's places?** Anyone, for as long as they like. One machine on the server's own
-  network can take them all, and new boats then show unknown. A limit for each address would stop
-  that, but would also limit boats that share a tunnel.
+None.
 
 ## Rules that must always hold
 1. My boat shows an area as open only if it has every update since its snapshot, and they leave it open.
@@ -26,15 +13,29 @@
 5. A stalled boat never holds up notices to mine.
 6. A closure that the server has confirmed is never lost, even in a power cut.
 7. Only an official can close or reopen an area.
+8. An area never opens while a confirmed closure on it hasn't been lifted for its own cause.
+9. A command for several areas takes effect in all of them or in none, even in a power cut.
 
 ## Other rules
 - An area has to be added before it can be closed, so a misspelled closure is refused.
 - A name is 1 to 64 lower-case letters, digits, hyphens and dots. A reason is optional, and is up to
   200 bytes with no control characters. There can be 2,000 areas.
-- Closing a closed area replaces its reason. That takes a number, as does reopening an open one.
-- If a closure fails, or isn't saved within 2 seconds, all heartbeats stop while its area is open, so
-  boats show unknown. That lasts until it's saved, or until a notice for that area that was entered
-  after the failure is saved. A restart forgets this, so enter the closure again.
+- Every closure has a cause, which is 1 to 20 of the characters that a name allows. An area is open
+  exactly when no closure stands on it, and holds up to 8 causes besides `general`.
+- ADD, CLOSE and REOPEN are for the cause `general`, which closures in old data also have. REOPEN is
+  refused while another cause stands. Reopening an open area takes a number.
+- Closing an area for a cause that stands replaces only its reason, and takes a number. Who imposed it
+  and when stay as they were, even if old data doesn't say.
+- IMPOSE and LIFT name 1 to 100 areas, counting repeats. They make one update for each area, even one
+  that stays closed, in the order in which they're first named.
+- A refused IMPOSE, LIFT or LIST changes nothing and keeps the connection. A bad cause comes first, then
+  a bad name, too many names and a bad reason, and then the first area that's at fault.
+- A boat is given the reason alone for an area that's closed only for `general`. Otherwise it's given
+  every cause in byte order, each with its reason, or all bare if that would pass 200 bytes.
+- If a closure of any cause fails, or isn't saved within 2 seconds, all heartbeats stop while any of its
+  areas is open, so boats show unknown. A failed one is cleared area by area, by a saved command for
+  that area and cause that was entered after the failure, or by a restart. Until then LIST has it as
+  UNSAVED.
 - The desk takes one connection's commands in turn, so one that's sent behind a save that hangs hasn't
   been entered yet. out/official makes a connection for each.
 - The server logs each notice with its official's name, and keeps only the latest 1,000 in its data.
