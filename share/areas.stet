@@ -3,6 +3,7 @@
 // The spec gives no sizes, so these are meant to be generous.
 pub const max_areas = 2_000
 const max_name_size = 64
+const max_cause_size = 20
 const max_reason_size = 200
 
 const name_bytes = ascii_set_where(c => c is 'a'..='z' | '0'..='9' | '-' | '.')
@@ -11,6 +12,11 @@ const name_bytes = ascii_set_where(c => c is 'a'..='z' | '0'..='9' | '-' | '.')
 pub type Name = Text
   where 1 <= it.size <= max_name_size and it.bytes.all(byte => name_bytes.has(byte)),
     "a name is 1 to 64 lower-case letters, digits, hyphens and dots"
+
+// What an area is closed for. Each cause is lifted by itself.
+pub type Cause = Text
+  where 1 <= it.size <= max_cause_size and it.bytes.all(byte => name_bytes.has(byte)),
+    "a cause is 1 to 20 lower-case letters, digits, hyphens and dots"
 
 // A reason may be empty. It can't break a line of the feed, or control a boat's terminal.
 pub type Reason = Text
