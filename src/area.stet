@@ -1,4 +1,5 @@
 // The closures that stand on one area, and what boats are told of them.
+import server/store
 import /share/areas { Cause, Reason, Status }
 
 // The cause that ADD, CLOSE and REOPEN are for.
@@ -18,6 +19,17 @@ pub type Area {
   pub readonly status: Status = :open,
 }
   claim (@status is :open) == @closures.is_empty()
+
+pub Area is store.Row {
+  version = 2
+
+  // The first version had only a status.
+  fn upgrade(take old: Status) -> Area {
+    var closures = Map<Cause, Closure>()
+    if old is :closed(reason) { closures[general] = Closure { reason, origin: none } }
+    Area { closures, status: old }
+  }
+}
 
 pub fn Area.new() -> Area { Area {} }
 

@@ -7,6 +7,7 @@ import server/listener
 import server/rules
 import server/saved_state { Database }
 import /share/areas { Name, Number, Reason }
+import ./area { Origin }
 import ./state { Command, Refusal, State, database }
 import ./unsaved { Ticket, Unsaved }
 
@@ -104,7 +105,7 @@ fn save(command: Command, official: Str) -> Text {
   claim result.starts_with("OK") == (Database<State>.change<Number> returned _)
   claim every Database<State>.change<Number> returned number { result == "OK {number}" }
   claim Database.change called
-  claim before State.enter(_, entered) { entered == command }
+  claim before State.enter(_, entered, _) { entered == command }
 
   // A closure is noted before the save begins, and only its own success or refusal takes it off.
   claim before Database.change(_, _, _) { Unsaved.begin(command) returned _ }
@@ -118,7 +119,9 @@ fn save(command: Command, official: Str) -> Text {
   }
 
   attempt = Attempt { ticket: Unsaved.begin(command, Clock.monotonic()) }
-  number = database.change(rules.no_caller(), (state, _) => state.enter(command)) catch e {
+  number = database.change(rules.no_caller(), (state, tx) => {
+    state.enter(command, Origin { official, at: tx.now })
+  }) catch e {
     match e {
       Refusal(refusal) => {
         Unsaved.note_refused(attempt.ticket)

@@ -6,6 +6,7 @@
 import /share/areas { Name, Notice }
 import /share/history { Feed, status_after }
 import /share/wire { Message, Millis }
+import ./area { Origin }
 import ./boat/board { opens_only }
 import ./boat/link { is_made_from }
 import ./boat/view { View }
@@ -84,7 +85,7 @@ fn enter(
   edit notices: List<Notice>,
   edit saved_at: List<Millis>,
 ) {
-  _ = server.enter(command) catch _ { return }
+  _ = server.enter(command, Origin { official: "", at: Moment.epoch() }) catch _ { return }
   notices.push(match command {
     :add(area, reason) | :close(area, reason) => Notice { area, status: :closed(reason) }
     :reopen(area) => Notice { area, status: :open }

@@ -7,7 +7,10 @@ import ./official/main as official_tool
 pub const token = "ann-0123456789abcdef"
 pub const second_token = "dee-fedcba9876543210"
 
-pub fn with_server(scene: fn()) {
+pub fn with_server(scene: fn()) { with_server_on([], scene) }
+
+// The server's disk starts with these files.
+pub fn with_server_on(files: [(Str, [u8])], scene: fn()) {
   scenarios.run(
     main.main,
     settings: [
@@ -17,6 +20,7 @@ pub fn with_server(scene: fn()) {
       "--desk",
       "7001",
     ],
+    files: files,
     other_programs: name => if name == "boat" { boat.main() } else { official_tool.main() },
     scene,
   )

@@ -1,16 +1,17 @@
-// The saved status of every area, and the latest notices.
+// The saved closures of every area, and the latest notices.
 import server/saved_state
 import server/store
 import /share/areas { Name, Notice, Number, Reason, Status, max_areas }
 import /share/history { is_from, is_snapshot_of, status_after }
 import /share/wire { Message, Snapshot }
+import ./area { Area, Origin, general }
 
 // A boat that falls further behind than this has to start again from a snapshot.
 pub const kept_notices = 1_000
 
 pub type State {
   pub readonly latest: Number = 0,
-  pub readonly areas: store.Table<Name, Status> = store.Table(max_rows: max_areas),
+  pub readonly areas: store.Table<Name, Area> = store.Table(max_rows: max_areas),
   notices: store.Table<Int, Notice> = store.Table(),
 }
 
@@ -25,12 +26,12 @@ pub State is saved_state.Stored {
   }
 }
 
+pub spec fn State.status(self, name: Name) -> Status? { @areas.row(name)?.status }
+
 // It's what these notices lead to, from a server that had none.
 pub spec fn State.follows(self, notices: [Notice]) -> Bool {
   @latest == notices.size
-    and (every area: Name {
-      @areas.row(area) == status_after(notices, notices.size, area)
-    })
+    and (every name: Name { @status(name) == status_after(notices, notices.size, name) })
     and every number: Int {
       @notices.row(number)
         == if max(@latest - kept_notices, 0) < number <= @latest {
@@ -72,7 +73,7 @@ pub spec fn Command.notice(self) -> Notice {
 pub type Refusal = area_exists | no_such_area | too_many_areas
 
 // Carries out an official's command, and returns the number of its notice.
-pub fn State.enter(edit self, command: Command) -> Number fails Refusal {
+pub fn State.enter(edit self, command: Command, origin: Origin) -> Number fails Refusal {
   // An area that exists can always be closed. A refusal changes nothing.
   claim if command is :close(area, _) { succeeds == (old @areas).has(area) }
   claim if fails { identical(self, old self) }
@@ -81,18 +82,16 @@ pub fn State.enter(edit self, command: Command) -> Number fails Refusal {
   claim if succeeds {
     match command {
       :add(area, reason) | :close(area, reason) => {
-        @areas.row(area) == some(:closed(reason)) and @areas.differs_only_at(old @areas, area)
+        @status(area) == some(:closed(reason)) and @areas.differs_only_at(old @areas, area)
       }
-      :reopen(area) => @areas.row(area) is some(:open) and @areas.differs_only_at(old @areas, area)
+      :reopen(area) => @status(area) is some(:open) and @areas.differs_only_at(old @areas, area)
     }
   }
 
   // The change has a notice with the next number, and no earlier notice is rewritten.
   claim if succeeds { result == @latest and @latest == old @latest + 1 }
   claim if succeeds {
-    @notices.row(result) is some(it)
-      and it.area == command.area()
-      and @areas.row(it.area) == it.status
+    @notices.row(result) is some(it) and it.area == command.area() and @status(it.area) == it.status
   }
 
   claim every number in 0..=old @latest {
@@ -106,22 +105,8 @@ pub fn State.enter(edit self, command: Command) -> Number fails Refusal {
     if succeeds and (old self).follows(notices) { @follows(notices + [command.notice()]) }
   }
 
-  notice = match command {
-    :add(area, reason) => {
-      if @areas.has(area) { fail Refusal.area_exists }
-      if @areas.size() >= max_areas { fail Refusal.too_many_areas }
-      Notice { area, status: :closed(reason) }
-    }
-    // Closing doesn't add an area, or a misspelled closure would seem to have worked.
-    :close(area, reason) => {
-      if not @areas.has(area) { fail Refusal.no_such_area }
-      Notice { area, status: :closed(reason) }
-    }
-    :reopen(area) => {
-      if not @areas.has(area) { fail Refusal.no_such_area }
-      Notice { area, status: :open }
-    }
-  }
+  changed = @area_after(command, command.area(), origin)
+  notice = Notice { area: command.area(), status: changed.status }
 
   prove every notices: List<Notice>, area: Name {
     status_after(notices + [notice], notices.size, area)
@@ -132,22 +117,46 @@ pub fn State.enter(edit self, command: Command) -> Number fails Refusal {
   }
 
   @latest += 1
-  @areas.put(notice.area, notice.status)
+  @areas.put(notice.area, changed)
   @notices.put(@latest, notice)
   @notices.remove(@latest - kept_notices)
   @latest
 }
 
-pub fn State.is_open(self, area: Name) -> Bool { @areas.get(area) is some(:open) }
+// Returns what the command would make of the area with this name.
+fn State.area_after(self, command: Command, name: Name, origin: Origin) -> Area fails Refusal {
+  var changed = if command is :add(_, _) {
+    if @areas.has(name) { fail Refusal.area_exists }
+    if @areas.size() >= max_areas { fail Refusal.too_many_areas }
+    Area.new()
+  } else {
+    // Closing doesn't add an area, or a misspelled closure would seem to have worked.
+    @areas.get(name) else fail Refusal.no_such_area
+  }
+
+  match command {
+    :add(_, reason) | :close(_, reason) => changed.impose(general, reason, origin)
+    :reopen(_) => changed.lift(general)
+  }
+
+  changed
+}
+
+pub fn State.is_open(self, area: Name) -> Bool {
+  @areas.read(area, it => it.status is :open) else false
+}
 
 pub fn State.snapshot(self) -> Snapshot {
   claim result.number == @latest
-  claim every area: Name { result.areas.get(area) == @areas.row(area) }
+  claim every area: Name { result.areas.get(area) == @status(area) }
   claim every notices: List<Notice> {
     if @follows(notices) { is_snapshot_of(notices, result) }
   }
 
-  Snapshot { number: @latest, areas: @areas.all().to_map() }
+  var statuses = Map<Name, Status>()
+  for row in @areas.all() { statuses[row.key()] = row.value().status }
+
+  Snapshot { number: @latest, areas: statuses }
 }
 
 // Returns an update for each notice after `sent`, or none if some are no longer kept.

@@ -75,9 +75,9 @@ pub fn Closures.give_up(edit self, ticket: Ticket) {
 // Returns whether an area is open in `state`, though its closure has failed or is taking too long.
 pub fn Closures.any_overdue(self, state: State, now: MonotonicTime) -> Bool {
   claim result
-    == ((any area, _ in @failed { state.areas.row(area) is some(:open) })
+    == ((any area, _ in @failed { state.status(area) is some(:open) })
       or any _, closure in @saving {
-        state.areas.row(closure.area) is some(:open) and now - closure.entered_at > 2s
+        state.status(closure.area) is some(:open) and now - closure.entered_at > 2s
       })
 
   @failed.any((area, _) => state.is_open(area))
