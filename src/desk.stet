@@ -8,6 +8,7 @@ import server/rules
 import server/saved_state { Database }
 import /share/areas { Name, Number, Reason }
 import ./area { Origin }
+import ./listing
 import ./state { Command, Refusal, State, database }
 import ./unsaved { Ticket, Unsaved }
 
@@ -28,7 +29,7 @@ pub fn serve_official(edit connection: listener.Connection, officials: config.To
       identical(tokens, officials) and name == official
     })
       and last listener.Connection.read_line returned line
-      and last parse_command(line) returned command
+      and last parse_request(line) returned :enter(command)
   }
 
   // Anyone else learns only that they were refused.
@@ -41,7 +42,7 @@ pub fn serve_official(edit connection: listener.Connection, officials: config.To
   loop {
     connection.mark_idle()
     line = connection.read_line(max_line_size)
-    command = parse_command(line) catch mistake {
+    request = parse_request(line) catch mistake {
       connection.send("ERR {mistake.name}\n")
 
       // The client may be speaking another protocol, so its later lines mustn't run as commands.
@@ -49,7 +50,11 @@ pub fn serve_official(edit connection: listener.Connection, officials: config.To
       continue
     }
 
-    connection.send("{save(command, official)}\n")
+    match request {
+      :enter(command) => connection.send("{save(command, official)}\n")
+      :list(only) => connection.send(listing.reply(database.state(), only))
+    }
+
     connection.flush()  // The next command may wait for the disk.
   }
 }
@@ -73,19 +78,23 @@ fn authenticate(edit connection: listener.Connection, officials: config.Tokens) 
   }
 }
 
+type Request = enter(Command) | list(Name?)
 type Mistake = bad_command | bad_name | bad_reason
 
-fn parse_command(line: [u8]) -> Command fails Mistake {
+fn parse_request(line: [u8]) -> Request fails Mistake {
   // Nothing else is taken for a reopening.
-  claim if succeeds and result is :reopen(area) { line.trim() == "REOPEN " + area }
+  claim if succeeds and result is :enter(:reopen(area)) { line.trim() == "REOPEN " + area }
 
   text = line.utf8() else fail Mistake.bad_command
   (verb, arguments) = text.trim().cut(' ')
-  (name, reason) = (arguments else fail Mistake.bad_command).cut(' ')
+  if verb == "LIST" and arguments is none { return :list(none) }
+
+  (first, rest) = (arguments else fail Mistake.bad_command).cut(' ')
   match verb {
-    "ADD" => :add(parse_name(name), parse_reason(reason else ""))
-    "CLOSE" => :close(parse_name(name), parse_reason(reason else ""))
-    "REOPEN" if reason is none => :reopen(parse_name(name))
+    "ADD" => :enter(:add(parse_name(first), parse_reason(rest else "")))
+    "CLOSE" => :enter(:close(parse_name(first), parse_reason(rest else "")))
+    "REOPEN" if rest is none => :enter(:reopen(parse_name(first)))
+    "LIST" if rest is none => :list(parse_name(first))
     else => fail Mistake.bad_command
   }
 }

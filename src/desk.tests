@@ -58,6 +58,14 @@ test "only an official can enter a notice" {
   })
 }
 
+test "nor can anyone else list the closures" {
+  with_server(() => {
+    set_up_areas()
+    connect_to("stranger", 7001)
+    expect send("stranger", "LIST\nLIST\n") == "ERR denied\n"
+  })
+}
+
 test "a notice is logged under the name whose token was used" {
   with_server(() => {
     sign_in("ann")

@@ -6,6 +6,7 @@ import ./official/main as official_tool
 
 pub const token = "ann-0123456789abcdef"
 pub const second_token = "dee-fedcba9876543210"
+const bos_token = "bo-00112233445566778899"
 
 pub fn with_server(scene: fn()) { with_server_on([], scene) }
 
@@ -14,7 +15,7 @@ pub fn with_server_on(files: [(Str, [u8])], scene: fn()) {
   scenarios.run(
     main.main,
     settings: [
-      "OFFICIALS=ann:{token},dee:{second_token}",
+      "OFFICIALS=ann:{token},dee:{second_token},bo:{bos_token}",
       "--listen",
       "0.0.0.0:8090",
       "--desk",
@@ -34,6 +35,17 @@ pub fn send(connection: Str, text: Str, patience: Duration = 1s) -> Text {
 pub fn sign_in(official: Str) {
   connect_to(official, 7001)
   expect send(official, "TOKEN {token}\n") == "OK\n"
+}
+
+pub fn sign_in_as_bo() {
+  connect_to("bo", 7001)
+  expect send("bo", "TOKEN {bos_token}\n") == "OK\n"
+}
+
+// Waits for the next whole second, so that a command that's sent at once is dated with the result.
+pub fn next_second() -> Text {
+  scenarios.wait(Duration.from_ms(1_000 - Clock.now().ms() % 1_000))
+  "{"{Clock.now()}".cut('.').0}Z"
 }
 
 pub fn enter(command: Str, official: Str = "ann") -> Text {

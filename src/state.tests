@@ -18,6 +18,7 @@ test "data from before there were causes gives the same snapshot, and carries on
       == "SNAPSHOT 4 2\nAREA bay CLOSED toxic algae\nAREA cove OPEN\nHEARTBEAT 4 0\n"
 
     sign_in("ann")
+    expect enter("LIST") == "OK 1\nCLOSURE bay general - - toxic algae"
     expect enter("CLOSE cove rain") == "OK 5"
     kill()
     start([])
