@@ -8,8 +8,9 @@ import server/rules
 import server/saved_state { Database }
 import /share/areas { Name, Number, Reason }
 import ./area { Origin }
+import ./command { Command }
 import ./listing
-import ./state { Command, Refusal, State, database }
+import ./state { Refusal, State, database }
 import ./unsaved { Ticket, Unsaved }
 
 const max_line_size = 1_024
@@ -52,7 +53,7 @@ pub fn serve_official(edit connection: listener.Connection, officials: config.To
 
     match request {
       :enter(command) => connection.send("{save(command, official)}\n")
-      :list(only) => connection.send(listing.reply(database.state(), only))
+      :list(only) => connection.send(listing.reply(database.state(), Unsaved.failures(), only))
     }
 
     connection.flush()  // The next command may wait for the disk.
@@ -118,8 +119,8 @@ fn save(command: Command, official: Str) -> Text {
 
   // A closure is noted before the save begins, and only its own success or refusal takes it off.
   claim before Database.change(_, _, _) { Unsaved.begin(command) returned _ }
-  claim before Unsaved.note_saved(ticket, area) {
-    Database.change returned _ and Unsaved.begin returned ticket and area == command.area()
+  claim before Unsaved.note_saved(ticket, saved) {
+    Database.change returned _ and Unsaved.begin returned ticket and saved == command
   }
 
   claim before Unsaved.note_refused(ticket) { Unsaved.begin returned ticket }
@@ -143,7 +144,7 @@ fn save(command: Command, official: Str) -> Text {
     }
   }
 
-  Unsaved.note_saved(attempt.ticket, command.area())
+  Unsaved.note_saved(attempt.ticket, command)
   Log.line("notice {number} by {official}: {command}")
   "OK {number}"
 }

@@ -10,8 +10,9 @@ import ./area { Origin }
 import ./boat/board { opens_only }
 import ./boat/link { is_made_from }
 import ./boat/view { View }
+import ./command { Command }
 import ./feed { news }
-import ./state { Command, State }
+import ./state { State }
 
 pub type Event = enter(Command) | wait(Millis) | send_updates | send_heartbeat
 

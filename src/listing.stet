@@ -4,13 +4,17 @@ import /share/areas { Cause, Name }
 import ./area { Area, Closure }
 import ./state { State }
 
-// Lists the closures of one area, or of all.
-pub fn reply(state: State, only: Name?) -> Text {
+// Lists the closures of one area, or of all: those that stand, and then those that failed.
+pub fn reply(state: State, failures: [(Name, Cause)], only: Name?) -> Text {
   var lines = List<Text>()
   if only is some(name) {
     add_closures(edit lines, name, state.areas.get(name) else return "ERR no_such_area {name}\n")
   } else {
     for row in state.areas.all() { add_closures(edit lines, row.key(), row.value()) }
+  }
+
+  for (name, cause) in failures.sorted() {
+    if only is none or only == name { lines.push("UNSAVED {name} {cause}\n") }
   }
 
   "OK {lines.size}\n{lines.join("")}"

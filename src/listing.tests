@@ -50,3 +50,27 @@ test "LIST is answered while another official's save hangs" {
     expect enter("LIST samish", "bo") == "OK 0"
   })
 }
+
+test "LIST ends with each closure that failed, until a later command for it is saved" {
+  with_server(() => {
+    set_up_areas()
+    set_disk_fault(:full)
+    for command in ["CLOSE samish", "CLOSE drayton", "CLOSE samish", "ADD willapa"] {
+      expect enter(command) == "ERR not_saved"
+    }
+
+    expect enter("CLOSE samsih") == "ERR no_such_area"
+    listed = enter("LIST")
+    expect listed.starts_with("OK 3\nCLOSURE drayton general ann ")
+    expect listed.ends_with(" sewage spill\nUNSAVED drayton general\nUNSAVED samish general")
+    expect enter("LIST samish") == "OK 1\nUNSAVED samish general"
+
+    set_disk_fault(:ok)
+    expect enter("REOPEN drayton") == "OK 4"
+    expect enter("LIST") == "OK 1\nUNSAVED samish general"
+    kill()
+    start([])
+    sign_in("ann")
+    expect enter("LIST") == "OK 0"
+  })
+}

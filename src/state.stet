@@ -5,6 +5,7 @@ import /share/areas { Name, Notice, Number, Reason, Status, max_areas }
 import /share/history { is_from, is_snapshot_of, status_after }
 import /share/wire { Message, Snapshot }
 import ./area { Area, Origin, general }
+import ./command { Command }
 
 // A boat that falls further behind than this has to start again from a snapshot.
 pub const kept_notices = 1_000
@@ -55,16 +56,14 @@ spec fn State.is_next_after(self, before: State) -> Bool {
   }
 }
 
-pub type Command = add(Name, Reason) | close(Name, Reason) | reopen(Name)
-
-pub fn Command.area(self) -> Name {
-  match self {
+fn area_of(command: Command) -> Name {
+  match command {
     :add(area, _) | :close(area, _) | :reopen(area) => area
   }
 }
 
-pub spec fn Command.notice(self) -> Notice {
-  match self {
+spec fn notice_of(command: Command) -> Notice {
+  match command {
     :add(area, reason) | :close(area, reason) => Notice { area, status: :closed(reason) }
     :reopen(area) => Notice { area, status: :open }
   }
@@ -91,7 +90,9 @@ pub fn State.enter(edit self, command: Command, origin: Origin) -> Number fails 
   // The change has a notice with the next number, and no earlier notice is rewritten.
   claim if succeeds { result == @latest and @latest == old @latest + 1 }
   claim if succeeds {
-    @notices.row(result) is some(it) and it.area == command.area() and @status(it.area) == it.status
+    @notices.row(result) is some(it)
+      and it.area == area_of(command)
+      and @status(it.area) == it.status
   }
 
   claim every number in 0..=old @latest {
@@ -102,11 +103,11 @@ pub fn State.enter(edit self, command: Command, origin: Origin) -> Number fails 
   // So the state goes on following the history.
   claim if succeeds { @is_next_after(old self) }
   claim every notices: List<Notice> {
-    if succeeds and (old self).follows(notices) { @follows(notices + [command.notice()]) }
+    if succeeds and (old self).follows(notices) { @follows(notices + [notice_of(command)]) }
   }
 
-  changed = @area_after(command, command.area(), origin)
-  notice = Notice { area: command.area(), status: changed.status }
+  changed = @area_after(command, area_of(command), origin)
+  notice = Notice { area: area_of(command), status: changed.status }
 
   prove every notices: List<Notice>, area: Name {
     status_after(notices + [notice], notices.size, area)

@@ -6,22 +6,31 @@
 //
 // Commands that overlap may be saved in either order. So every closure is noted, even of an area
 // that's closed now, and no command that overlaps a closure can take it off the list.
-import /share/areas { Name }
-import ./state { Command, State }
+import /share/areas { Cause, Name }
+import ./command { Command }
+import ./state { State }
 
 const longest_normal_save = 2s
 
-pub shared port Unsaved = Closures { begin, note_saved, note_refused, give_up, any_overdue }
+pub shared port Unsaved = Closures {
+  begin,
+  note_saved,
+  note_refused,
+  give_up,
+  any_overdue,
+  failures,
+}
 
 // Commands get these in the order in which they're entered.
 pub type Ticket = Int
 
-data Closure { area: Name, entered_at: MonotonicTime }
+data Closure { areas: List<Name>, cause: Cause, entered_at: MonotonicTime }
 
 pub type Closures {
   next_ticket: Ticket = 0,
   saving: Map<Ticket, Closure> = Map(),
-  failed: Map<Name, Ticket> = Map(),  // Each has the first ticket that came after the failure.
+  // Each has the first ticket that came after the failure.
+  failed: Map<(Name, Cause), Ticket> = Map(),
 }
   claim every ticket, _ in @saving { ticket < @next_ticket }
 
@@ -29,25 +38,37 @@ pub fn new() -> Closures { Closures {} }
 
 pub fn Closures.begin(edit self, command: Command, now: MonotonicTime) -> Ticket {
   claim result == old @next_ticket and @next_ticket > result
-  claim if command is :close(area, _) { @saving.get(result) == Closure { area, entered_at: now } }
+  claim if command is :close(area, _) {
+    @saving.get(result) == Closure { areas: [area], cause: "general", entered_at: now }
+  }
+
   claim @keeps_others(old self, result) and identical(@failed, old @failed)
 
   ticket = @next_ticket
   @next_ticket += 1
-  if command is :close(area, _) { @saving[ticket] = Closure { area, entered_at: now } }
+  if command is :close(_, _) {
+    @saving[ticket] = Closure { areas: command.areas(), cause: command.cause(), entered_at: now }
+  }
+
   ticket
 }
 
-pub fn Closures.note_saved(edit self, ticket: Ticket, area: Name) {
+pub fn Closures.note_saved(edit self, ticket: Ticket, command: Command) {
   claim not @saving.has(ticket) and @keeps_others(old self, ticket)
 
-  // A closure that failed is only replaced by a notice for its area that was entered afterward.
-  claim every other, first_after in old @failed {
-    @failed.get(other) == if other == area and ticket >= first_after { none } else { first_after }
+  // A failed closure is only cleared by a command for its area and cause that was entered
+  // afterward.
+  claim every key, first_after in old @failed {
+    spec is_cleared =
+      command.areas().has(key.0) and command.cause() == key.1 and ticket >= first_after
+    @failed.get(key) == if is_cleared { none } else { first_after }
   }
 
   @saving.swap_remove(ticket)
-  if @failed.get(area) is some(first_after) and ticket >= first_after { @failed.swap_remove(area) }
+  for area in command.areas() {
+    key = (area, command.cause())
+    if @failed.get(key) is some(first_after) and ticket >= first_after { @failed.swap_remove(key) }
+  }
 }
 
 pub fn Closures.note_refused(edit self, ticket: Ticket) {
@@ -60,29 +81,35 @@ pub fn Closures.note_refused(edit self, ticket: Ticket) {
 // This does nothing if the command was saved or refused.
 pub fn Closures.give_up(edit self, ticket: Ticket) {
   claim not @saving.has(ticket) and @keeps_others(old self, ticket)
-  claim every area: Name {
-    @failed.get(area)
-      == if (old @saving).get(ticket)?.area == area {
+  claim every area: Name, cause: Cause {
+    @failed.get((area, cause))
+      == if (old @saving).get(ticket) is some(it) and it.areas.has(area) and it.cause == cause {
         some(@next_ticket)
       } else {
-        (old @failed).get(area)
+        (old @failed).get((area, cause))
       }
   }
 
-  if @saving.swap_remove(ticket) is some(closure) { @failed[closure.area] = @next_ticket }
+  closure = @saving.swap_remove(ticket) else return
+  for area in closure.areas { @failed[(area, closure.cause)] = @next_ticket }
 }
 
 // Returns whether an area is open in `state`, though its closure has failed or is taking too long.
 pub fn Closures.any_overdue(self, state: State, now: MonotonicTime) -> Bool {
   claim result
-    == ((any area, _ in @failed { state.status(area) is some(:open) })
+    == ((any key, _ in @failed { state.status(key.0) is some(:open) })
       or any _, closure in @saving {
-        state.status(closure.area) is some(:open) and now - closure.entered_at > 2s
+        now - closure.entered_at > 2s
+          and any area in closure.areas { state.status(area) is some(:open) }
       })
 
-  @failed.any((area, _) => state.is_open(area))
-    or @saving.any((_, it) => now - it.entered_at > longest_normal_save and state.is_open(it.area))
+  @failed.any((key, _) => state.is_open(key.0)) or @saving.any((_, closure) => {
+    now - closure.entered_at > longest_normal_save and closure.areas.any(it => state.is_open(it))
+  })
 }
+
+// Returns the area and cause of each closure that has failed, in no particular order.
+pub fn Closures.failures(self) -> List<(Name, Cause)> { @failed.keys() }
 
 // Every other command's closure is still being waited for, and no ticket will be given twice.
 spec fn Closures.keeps_others(self, before: Closures, ticket: Ticket) -> Bool {
