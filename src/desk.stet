@@ -6,14 +6,18 @@ import server/config
 import server/listener
 import server/rules
 import server/saved_state { Database }
-import /share/areas { Name, Number, Reason }
+import /share/areas { Cause, Name, Reason }
 import ./area { Origin }
-import ./command { Command }
+import ./command { Command, Names }
 import ./listing
-import ./state { Refusal, State, database }
+import ./state { Receipt, Refusal, State, database }
 import ./unsaved { Ticket, Unsaved }
 
 const max_line_size = 1_024
+
+// The commands for causes may be longer. An official who names every area there is still has to be
+// told that it's too many.
+const max_long_line_size = 256 << 10
 
 pub const options: listener.Options = listener.Options {
   max_connections: 64,
@@ -42,7 +46,7 @@ pub fn serve_official(edit connection: listener.Connection, officials: config.To
   connection.send("OK\n")
   loop {
     connection.mark_idle()
-    line = connection.read_line(max_line_size)
+    line = connection.read_line(max_long_line_size)
     request = parse_request(line) catch mistake {
       connection.send("ERR {mistake.name}\n")
 
@@ -80,7 +84,7 @@ fn authenticate(edit connection: listener.Connection, officials: config.Tokens) 
 }
 
 type Request = enter(Command) | list(Name?)
-type Mistake = bad_command | bad_name | bad_reason
+type Mistake = bad_command | bad_cause | bad_name | too_many_named | bad_reason
 
 fn parse_request(line: [u8]) -> Request fails Mistake {
   // Nothing else is taken for a reopening.
@@ -88,6 +92,7 @@ fn parse_request(line: [u8]) -> Request fails Mistake {
 
   text = line.utf8() else fail Mistake.bad_command
   (verb, arguments) = text.trim().cut(' ')
+  if line.size > max_line_size and verb is "ADD" | "CLOSE" | "REOPEN" { fail Mistake.bad_command }
   if verb == "LIST" and arguments is none { return :list(none) }
 
   (first, rest) = (arguments else fail Mistake.bad_command).cut(' ')
@@ -95,12 +100,22 @@ fn parse_request(line: [u8]) -> Request fails Mistake {
     "ADD" => :enter(:add(parse_name(first), parse_reason(rest else "")))
     "CLOSE" => :enter(:close(parse_name(first), parse_reason(rest else "")))
     "REOPEN" if rest is none => :enter(:reopen(parse_name(first)))
+    "IMPOSE" => {
+      (names, reason) = (rest else fail Mistake.bad_command).cut(' ')
+      :enter(:impose(parse_cause(first), parse_names(names), parse_reason(reason else "")))
+    }
     "LIST" if rest is none => :list(parse_name(first))
     else => fail Mistake.bad_command
   }
 }
 
 fn parse_name(text: Str) -> Name fails Mistake { Name.of(text) else fail Mistake.bad_name }
+
+fn parse_names(text: Str) -> Names fails Mistake {
+  Names.of(text.split(',').map(name => parse_name(name))) else fail Mistake.too_many_named
+}
+
+fn parse_cause(text: Str) -> Cause fails Mistake { Cause.of(text) else fail Mistake.bad_cause }
 
 fn parse_reason(text: Str) -> Reason fails Mistake {
   Reason.of(text.trim()) else fail Mistake.bad_reason
@@ -111,9 +126,9 @@ unique type Attempt { ticket: Ticket } cleanup Unsaved.give_up(ticket)
 
 // Returns the reply.
 fn save(command: Command, official: Str) -> Text {
-  // It says OK exactly when the store has saved this command's notice, and gives its number.
-  claim result.starts_with("OK") == (Database<State>.change<Number> returned _)
-  claim every Database<State>.change<Number> returned number { result == "OK {number}" }
+  // It says OK exactly when the store has saved this command's notices, and gives the last number.
+  claim result.starts_with("OK") == (Database<State>.change<Receipt> returned _)
+  claim every Database<State>.change<Receipt> returned receipt { result == "OK {receipt.last}" }
   claim Database.change called
   claim before State.enter(_, entered, _) { entered == command }
 
@@ -129,13 +144,13 @@ fn save(command: Command, official: Str) -> Text {
   }
 
   attempt = Attempt { ticket: Unsaved.begin(command, Clock.monotonic()) }
-  number = database.change(rules.no_caller(), (state, tx) => {
+  receipt = database.change(rules.no_caller(), (state, tx) => {
     state.enter(command, Origin { official, at: tx.now })
   }) catch e {
     match e {
       Refusal(refusal) => {
         Unsaved.note_refused(attempt.ticket)
-        return "ERR {refusal.name}"
+        return refusal_reply(command, refusal)
       }
       error.Error(failure) => {
         Log.line("can't save {command} for {official}: {failure}")
@@ -145,6 +160,21 @@ fn save(command: Command, official: Str) -> Text {
   }
 
   Unsaved.note_saved(attempt.ticket, command)
-  Log.line("notice {number} by {official}: {command}")
-  "OK {number}"
+  log_notices(command, official, receipt)
+  "OK {receipt.last}"
+}
+
+fn refusal_reply(command: Command, refusal: Refusal) -> Text {
+  match command {
+    :add(_, _) | :close(_, _) | :reopen(_) => "ERR {refusal.fault.name}"
+    :impose(_, _, _) => "ERR {refusal.fault.name} {refusal.area}"
+  }
+}
+
+// Each notice has a line of its own, since the log would cut a long list of areas short.
+fn log_notices(command: Command, official: Str, receipt: Receipt) {
+  first = receipt.last - receipt.notices.size + 1
+  for i, notice in receipt.notices {
+    Log.line("notice {first + i} by {official}: {command.part_for(notice.area)}")
+  }
 }

@@ -86,13 +86,9 @@ fn enter(
   edit notices: List<Notice>,
   edit saved_at: List<Millis>,
 ) {
-  _ = server.enter(command, Origin { official: "", at: Moment.epoch() }) catch _ { return }
-  notices.push(match command {
-    :add(area, reason) | :close(area, reason) => Notice { area, status: :closed(reason) }
-    :reopen(area) => Notice { area, status: :open }
-  })
-
-  saved_at.push(now)
+  receipt = server.enter(command, Origin { official: "", at: Moment.epoch() }) catch _ { return }
+  notices.extend(receipt.notices)
+  saved_at.grow_by(receipt.notices.size, now)
 }
 
 // A heartbeat counts every notice that was saved before its time.

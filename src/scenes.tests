@@ -59,3 +59,16 @@ pub fn set_up_areas() {
   expect enter("ADD drayton sewage spill") == "OK 2"
   expect enter("REOPEN samish") == "OK 3"
 }
+
+// Has ann add and reopen bay, cove and spit, which takes six notices.
+pub fn set_up_open_areas() {
+  sign_in("ann")
+  for i, area in ["bay", "cove", "spit"] {
+    expect enter("ADD {area}") == "OK {2 * i + 1}" and enter("REOPEN {area}") == "OK {2 * i + 2}"
+  }
+}
+
+// Returns the lines that a boat has been sent since the last call, apart from heartbeats.
+pub fn news_for(boat: Str) -> List<Text> {
+  send(boat, "").lines().filter(line => not line.starts_with("HEARTBEAT")).map(line => "{line}")
+}

@@ -1,10 +1,10 @@
 // The saved closures of every area, and the latest notices.
 import server/saved_state
 import server/store
-import /share/areas { Name, Notice, Number, Reason, Status, max_areas }
+import /share/areas { Cause, Name, Notice, Number, Status, max_areas }
 import /share/history { is_from, is_snapshot_of, status_after }
 import /share/wire { Message, Snapshot }
-import ./area { Area, Origin, general }
+import ./area { Area, Closure, Origin }
 import ./command { Command }
 
 // A boat that falls further behind than this has to start again from a snapshot.
@@ -22,12 +22,16 @@ pub const database = saved_state.Database<State>.new()
 
 pub State is saved_state.Stored {
   fn rules(before: State, after: State, edit _tx: saved_state.Tx) {
-    // Whatever code makes a change, it adds one notice to the history.
+    // Whatever code makes a change, it adds notices to the history.
     proved require after.is_next_after(before)
   }
 }
 
 pub spec fn State.status(self, name: Name) -> Status? { @areas.row(name)?.status }
+
+pub spec fn State.closure(self, name: Name, cause: Cause) -> Closure? {
+  (try @areas.row(name)).closures.get(cause)
+}
 
 // It's what these notices lead to, from a server that had none.
 pub spec fn State.follows(self, notices: [Notice]) -> Bool {
@@ -51,48 +55,51 @@ pub fn State.new() -> State {
 }
 
 spec fn State.is_next_after(self, before: State) -> Bool {
-  @notices.row(@latest) is some(notice) and every notices: List<Notice> {
-    if before.follows(notices) { @follows(notices + [notice]) }
+  any added: List<Notice> { added.size > 0 and @adds_to(before, added) }
+}
+
+pub spec fn State.adds_to(self, before: State, added: [Notice]) -> Bool {
+  every notices: List<Notice> {
+    if before.follows(notices) { @follows(notices + added) }
   }
 }
 
-fn area_of(command: Command) -> Name {
-  match command {
-    :add(area, _) | :close(area, _) | :reopen(area) => area
-  }
-}
+pub type Fault = area_exists | no_such_area | too_many_areas | too_many_causes | other_causes
 
-spec fn notice_of(command: Command) -> Notice {
-  match command {
-    :add(area, reason) | :close(area, reason) => Notice { area, status: :closed(reason) }
-    :reopen(area) => Notice { area, status: :open }
-  }
-}
+// The first area that's at fault.
+pub data Refusal { area: Name, fault: Fault }
 
-pub type Refusal = area_exists | no_such_area | too_many_areas
+// A command's notices, and the number of the last.
+pub data Receipt { notices: List<Notice>, last: Number }
 
-// Carries out an official's command, and returns the number of its notice.
-pub fn State.enter(edit self, command: Command, origin: Origin) -> Number fails Refusal {
+// Carries out an official's command, in all of its areas or in none.
+pub fn State.enter(edit self, command: Command, origin: Origin) -> Receipt fails Refusal {
   // An area that exists can always be closed. A refusal changes nothing.
   claim if command is :close(area, _) { succeeds == (old @areas).has(area) }
   claim if fails { identical(self, old self) }
 
-  // It changes the area that it names, and no other. Only a reopening makes that open.
-  claim if succeeds {
-    match command {
-      :add(area, reason) | :close(area, reason) => {
-        @status(area) == some(:closed(reason)) and @areas.differs_only_at(old @areas, area)
-      }
-      :reopen(area) => @status(area) is some(:open) and @areas.differs_only_at(old @areas, area)
+  // It closes or lifts its cause in each area that it names, and leaves every other closure alone.
+  claim every area: Name, cause: Cause {
+    if succeeds and command.closes(area, cause) {
+      @closure(area, cause) is not none
+    } else if succeeds and command.lifts(area, cause) {
+      @closure(area, cause) is none
+    } else {
+      @closure(area, cause) == (old self).closure(area, cause)
     }
   }
 
-  // The change has a notice with the next number, and no earlier notice is rewritten.
-  claim if succeeds { result == @latest and @latest == old @latest + 1 }
+  // Each area has a notice with the next number, and no earlier notice is rewritten.
   claim if succeeds {
-    @notices.row(result) is some(it)
-      and it.area == area_of(command)
-      and @status(it.area) == it.status
+    result.last == @latest and @latest == old @latest + result.notices.size
+  }
+
+  claim if succeeds {
+    result.notices.size == command.areas().size and every i, notice in result.notices {
+      notice.area == command.areas()[i]
+        and @status(notice.area) == notice.status
+        and @notices.row(old @latest + 1 + i) == notice
+    }
   }
 
   claim every number in 0..=old @latest {
@@ -101,46 +108,65 @@ pub fn State.enter(edit self, command: Command, origin: Origin) -> Number fails 
   }
 
   // So the state goes on following the history.
-  claim if succeeds { @is_next_after(old self) }
-  claim every notices: List<Notice> {
-    if succeeds and (old self).follows(notices) { @follows(notices + [notice_of(command)]) }
+  claim if succeeds {
+    @is_next_after(old self) and @adds_to(old self, result.notices)
   }
 
-  changed = @area_after(command, area_of(command), origin)
-  notice = Notice { area: area_of(command), status: changed.status }
-
-  prove every notices: List<Notice>, area: Name {
-    status_after(notices + [notice], notices.size, area)
-      == status_after(notices, notices.size, area)
-  } by {
-    // The other areas keep the statuses that the shorter history gave them.
-    history.the_past_is_fixed(notices, [notice], notices.size, area)
+  names = command.areas()
+  for area in names {
+    if @fault_in(area, command) is some(fault) { fail Refusal { area, fault } }
   }
 
-  @latest += 1
-  @areas.put(notice.area, changed)
-  @notices.put(@latest, notice)
-  @notices.remove(@latest - kept_notices)
-  @latest
+  var notices = List<Notice>()
+  for name in names {
+    var area = @areas.get(name) else Area.new()
+    match command {
+      :add(_, reason) | :close(_, reason) | :impose(_, _, reason) => {
+        area.impose(command.cause(), reason, origin)
+      }
+      :reopen(_) => area.lift(command.cause())
+    }
+
+    notices.push(@publish(name, area))
+  }
+
+  Receipt { notices, last: @latest }
 }
 
-// Returns what the command would make of the area with this name.
-fn State.area_after(self, command: Command, name: Name, origin: Origin) -> Area fails Refusal {
-  var changed = if command is :add(_, _) {
-    if @areas.has(name) { fail Refusal.area_exists }
-    if @areas.size() >= max_areas { fail Refusal.too_many_areas }
-    Area.new()
-  } else {
+fn State.fault_in(self, name: Name, command: Command) -> Fault? {
+  area = @areas.get(name) else {
     // Closing doesn't add an area, or a misspelled closure would seem to have worked.
-    @areas.get(name) else fail Refusal.no_such_area
+    if command is not :add(_, _) { return :no_such_area }
+    return if @areas.size() >= max_areas { :too_many_areas } else { none }
   }
 
   match command {
-    :add(_, reason) | :close(_, reason) => changed.impose(general, reason, origin)
-    :reopen(_) => changed.lift(general)
+    :add(_, _) => :area_exists
+    :reopen(_) if area.has_other_causes() => :other_causes
+    :impose(cause, _, _) if not area.has_room_for(cause) => :too_many_causes
+    :close(_, _) | :reopen(_) | :impose(_, _, _) => none
+  }
+}
+
+// Stores an area, with a notice that has the next number.
+fn State.publish(edit self, name: Name, take area: Area) -> Notice {
+  claim @adds_to(old self, [result])
+
+  notice = Notice { area: name, status: area.status }
+
+  prove every notices: List<Notice>, other: Name {
+    status_after(notices + [notice], notices.size, other)
+      == status_after(notices, notices.size, other)
+  } by {
+    // The other areas keep the statuses that the shorter history gave them.
+    history.the_past_is_fixed(notices, [notice], notices.size, other)
   }
 
-  changed
+  @latest += 1
+  @areas.put(name, area)
+  @notices.put(@latest, notice)
+  @notices.remove(@latest - kept_notices)
+  notice
 }
 
 pub fn State.is_open(self, area: Name) -> Bool {

@@ -1,5 +1,5 @@
 import server/scenarios { kill, start }
-import ./scenes { enter, send, sign_in, with_server_on }
+import ./scenes { enter, news_for, send, sign_in, with_server_on }
 
 with scenarios
 
@@ -24,5 +24,16 @@ test "data from before there were causes gives the same snapshot, and carries on
     start([])
     expect send("later", "")
       .starts_with("SNAPSHOT 5 2\nAREA bay CLOSED toxic algae\nAREA cove CLOSED rain\n")
+  })
+}
+
+test "a closure in old data is for the general cause, and stands beside a new one" {
+  with_old_data(() => {
+    sign_in("ann")
+    expect news_for("boat")[0] == "SNAPSHOT 4 2"
+    expect enter("IMPOSE rain bay") == "OK 5"
+    expect news_for("boat") == ["UPDATE 5 bay CLOSED general (toxic algae); rain"]
+    expect enter("CLOSE bay survey") == "OK 6"
+    expect enter("LIST").lines()[1] == "CLOSURE bay general - - survey"
   })
 }

@@ -42,11 +42,18 @@ pub fn Closures.begin(edit self, command: Command, now: MonotonicTime) -> Ticket
     @saving.get(result) == Closure { areas: [area], cause: "general", entered_at: now }
   }
 
+  claim if command is :impose(cause, names, _) {
+    @saving.get(result) is some(it)
+      and it.cause == cause
+      and it.entered_at == now
+      and every area: Name { it.areas.has(area) == names.has(area) }
+  }
+
   claim @keeps_others(old self, result) and identical(@failed, old @failed)
 
   ticket = @next_ticket
   @next_ticket += 1
-  if command is :close(_, _) {
+  if command is :close(_, _) | :impose(_, _, _) {
     @saving[ticket] = Closure { areas: command.areas(), cause: command.cause(), entered_at: now }
   }
 

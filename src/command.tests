@@ -1,0 +1,120 @@
+// The commands for causes, as an official and a boat see them.
+import server/scenarios { checkpoint, host, kill, start, wait, write_bytes }
+import ./scenes {
+  enter, news_for, next_second, send, set_up_open_areas, sign_in, sign_in_as_bo, with_server,
+}
+
+with scenarios
+
+// The scene starts at update 6, with bay, cove and spit open, and a boat that has had its snapshot.
+fn with_open_areas(scene: fn()) {
+  with_server(() => {
+    set_up_open_areas()
+    expect news_for("feed")[0] == "SNAPSHOT 6 3"
+    scene()
+  })
+}
+
+test "IMPOSE makes one update for each area in the order named, which a boat shows" {
+  with_open_areas(() => {
+    sign_in_as_bo()
+    boat = host("boat").start_command("--server server:8090", program: "boat")
+    expect enter("IMPOSE algae bay domoic acid") == "OK 7"
+    expect enter("IMPOSE rain cove,bay,cove 2 inches", "bo") == "OK 9"
+    expect news_for("feed") == [
+      "UPDATE 7 bay CLOSED algae (domoic acid)",
+      "UPDATE 8 cove CLOSED rain (2 inches)",
+      "UPDATE 9 bay CLOSED algae (domoic acid); rain (2 inches)",
+    ]
+    expect boat.stdout().contains("CLOSED   bay: algae (domoic acid); rain (2 inches)\n")
+  })
+}
+
+test "imposing a cause again replaces only its reason, and a restart keeps it all" {
+  with_open_areas(() => {
+    sign_in_as_bo()
+    algae_at = next_second()
+    expect enter("IMPOSE algae bay domoic acid") == "OK 7"
+    rain_at = next_second()
+    expect enter("IMPOSE rain cove,bay,cove 2 inches", "bo") == "OK 9"
+    wait(5s)
+    expect enter("IMPOSE rain bay 3 inches") == "OK 10"
+
+    kill()
+    start([])
+    sign_in("ann")
+    bay = "CLOSURE bay algae ann {algae_at} domoic acid\nCLOSURE bay rain bo {rain_at} 3 inches"
+    expect enter("LIST bay") == "OK 2\n{bay}"
+    expect enter("LIST spit") == "OK 0"
+    expect enter("LIST") == "OK 3\n{bay}\nCLOSURE cove rain bo {rain_at} 2 inches"
+  })
+}
+
+test "a refusal names the first thing that's wrong, changes nothing and keeps the connection" {
+  with_open_areas(() => {
+    expect enter("IMPOSE algae bay") == "OK 7" and enter("IMPOSE rain bay") == "OK 8"
+    listed = enter("LIST")
+    too_many = "spit{",spit".repeat(100)}"
+    refusals: List<(Text, Text)> = [
+      ("REOPEN bay", "other_causes"),
+      ("IMPOSE oil spit,covr", "no_such_area covr"),
+      ("IMPOSE oil zed,covr", "no_such_area zed"),
+      ("IMPOSE Oil covr", "bad_cause"),
+      ("IMPOSE {"c".repeat(21)} Spit \u{1b}", "bad_cause"),
+      ("IMPOSE oil spit,", "bad_name"),
+      ("IMPOSE oil {too_many},Spit \u{1b}", "bad_name"),
+      ("IMPOSE oil {too_many}", "too_many_named"),
+      ("IMPOSE oil {too_many} \u{1b}", "too_many_named"),
+      ("IMPOSE oil covr \u{1b}", "bad_reason"),
+      ("IMPOSE oil spit {"x".repeat(2_000)}", "bad_reason"),
+      ("LIST covr", "no_such_area covr"),
+    ]
+    for (line, word) in refusals { expect enter(line) == "ERR {word}" }
+
+    expect enter("LIST") == listed
+    expect news_for("later")
+      == ["SNAPSHOT 8 3", "AREA bay CLOSED algae; rain", "AREA cove OPEN", "AREA spit OPEN"]
+  })
+}
+
+test "a line with missing or extra parts ends the connection, as does a long CLOSE" {
+  with_open_areas(() => {
+    line = each("IMPOSE", "IMPOSE Oil", "IMPOSE oil ", "CLOSE bay {"x".repeat(1_015)}")
+    reply = write_bytes("ann", "{line}\nCLOSE bay\n", 1s)
+    expect reply.bytes() == "ERR bad_command\n" and reply.is_closed()
+    expect news_for("feed") == []
+  })
+}
+
+test "a reason that doesn't fit the feed is still listed, and a ninth cause is refused" {
+  with_open_areas(() => {
+    (fits, too_long) = ("x".repeat(194), "x".repeat(195))
+    expect enter("IMPOSE oil spit {fits}") == "OK 7"
+      and enter("IMPOSE oil spit {too_long}") == "OK 8"
+    expect news_for("feed") == ["UPDATE 7 spit CLOSED oil ({fits})", "UPDATE 8 spit CLOSED oil"]
+    expect enter("LIST spit").ends_with("Z {too_long}")
+
+    for i in 1..=7 { expect enter("IMPOSE c{i} spit") == "OK {8 + i}" }
+    expect enter("IMPOSE c8 cove,spit,covr") == "ERR too_many_causes spit"
+    expect enter("LIST cove") == "OK 0"
+    expect enter("CLOSE spit") == "OK 16"
+    expect news_for("feed").last()
+      == "UPDATE 16 spit CLOSED c1; c2; c3; c4; c5; c6; c7; general; oil"
+    expect enter("IMPOSE c7 spit") == "OK 17" and enter("IMPOSE general spit") == "OK 18"
+  })
+}
+
+test "the longest IMPOSE is taken, and each of its notices is logged" {
+  with_server(() => {
+    sign_in("ann")
+    names = List.filled_by(100, i => i.zero_pad(64))
+    expect send("ann", names.map(name => "ADD {name}\n").join("")).ends_with("OK 100\n")
+
+    since = checkpoint()
+    expect enter("IMPOSE {"c".repeat(20)} {names.join(",")} {"x".repeat(200)}") == "OK 200"
+    logged = since.log_lines()
+    for i, name in names {
+      expect logged.any(line => line.contains("notice {101 + i} by ann") and line.contains(name))
+    }
+  })
+}
