@@ -10,11 +10,12 @@ pub type Command =
   | close(Name, Reason)
   | reopen(Name)
   | impose(Cause, Names, Reason)
+  | lift(Cause, Names)
 
 pub fn Command.cause(self) -> Cause {
   match self {
     :add(_, _) | :close(_, _) | :reopen(_) => general
-    :impose(cause, _, _) => cause
+    :impose(cause, _, _) | :lift(cause, _) => cause
   }
 }
 
@@ -22,7 +23,7 @@ pub fn Command.cause(self) -> Cause {
 pub fn Command.areas(self) -> List<Name> {
   match self {
     :add(area, _) | :close(area, _) | :reopen(area) => [area]
-    :impose(_, names, _) => without_repeats(names)
+    :impose(_, names, _) | :lift(_, names) => without_repeats(names)
   }
 }
 
@@ -37,6 +38,7 @@ pub fn Command.part_for(self, area: Name) -> Command {
   match self {
     :add(_, _) | :close(_, _) | :reopen(_) => self
     :impose(cause, _, reason) => :impose(cause, [area], reason)
+    :lift(cause, _) => :lift(cause, [area])
   }
 }
 
@@ -46,13 +48,14 @@ pub spec fn Command.closes(self, area: Name, cause: Cause) -> Bool {
   match self {
     :add(name, _) | :close(name, _) => area == name and cause == "general"
     :impose(imposed, names, _) => names.has(area) and cause == imposed
-    :reopen(_) => false
+    :reopen(_) | :lift(_, _) => false
   }
 }
 
 pub spec fn Command.lifts(self, area: Name, cause: Cause) -> Bool {
   match self {
     :reopen(name) => area == name and cause == "general"
+    :lift(lifted, names) => names.has(area) and cause == lifted
     :add(_, _) | :close(_, _) | :impose(_, _, _) => false
   }
 }

@@ -1,4 +1,5 @@
 // The commands for causes, as an official and a boat see them.
+import tasks
 import server/scenarios { checkpoint, host, kill, start, wait, write_bytes }
 import ./scenes {
   enter, news_for, next_second, send, set_up_open_areas, sign_in, sign_in_as_bo, with_server,
@@ -67,6 +68,13 @@ test "a refusal names the first thing that's wrong, changes nothing and keeps th
       ("IMPOSE oil {too_many} \u{1b}", "too_many_named"),
       ("IMPOSE oil covr \u{1b}", "bad_reason"),
       ("IMPOSE oil spit {"x".repeat(2_000)}", "bad_reason"),
+      ("LIFT algae bay,cove", "no_such_closure cove"),
+      ("LIFT algae cove,covr", "no_such_closure cove"),
+      ("LIFT algae bay,covr,cove", "no_such_area covr"),
+      ("LIFT general bay", "no_such_closure bay"),
+      ("LIFT Algae Bay", "bad_cause"),
+      ("LIFT algae ,bay", "bad_name"),
+      ("LIFT algae {too_many}", "too_many_named"),
       ("LIST covr", "no_such_area covr"),
     ]
     for (line, word) in refusals { expect enter(line) == "ERR {word}" }
@@ -79,7 +87,8 @@ test "a refusal names the first thing that's wrong, changes nothing and keeps th
 
 test "a line with missing or extra parts ends the connection, as does a long CLOSE" {
   with_open_areas(() => {
-    line = each("IMPOSE", "IMPOSE Oil", "IMPOSE oil ", "CLOSE bay {"x".repeat(1_015)}")
+    long_close = "CLOSE bay {"x".repeat(1_015)}"
+    line = each("IMPOSE", "IMPOSE Oil", "IMPOSE oil ", "LIFT oil", "LIFT Oil bay x", long_close)
     reply = write_bytes("ann", "{line}\nCLOSE bay\n", 1s)
     expect reply.bytes() == "ERR bad_command\n" and reply.is_closed()
     expect news_for("feed") == []
@@ -116,5 +125,59 @@ test "the longest IMPOSE is taken, and each of its notices is logged" {
     for i, name in names {
       expect logged.any(line => line.contains("notice {101 + i} by ann") and line.contains(name))
     }
+  })
+}
+
+test "LIFT removes only its own cause, and names the areas that stay closed" {
+  with_open_areas(() => {
+    expect enter("IMPOSE algae bay,spit") == "OK 8"
+      and enter("IMPOSE rain bay,cove,spit") == "OK 11"
+    _ = news_for("feed")
+    expect enter("LIFT rain spit,cove,bay,spit") == "OK 14 STILL_CLOSED spit,bay"
+    expect enter("LIFT algae bay,bay") == "OK 15"
+    expect news_for("feed") == [
+      "UPDATE 12 spit CLOSED algae",
+      "UPDATE 13 cove OPEN",
+      "UPDATE 14 bay CLOSED algae",
+      "UPDATE 15 bay OPEN",
+    ]
+  })
+}
+
+test "CLOSE and REOPEN are for the general cause, which IMPOSE and LIFT can name too" {
+  with_open_areas(() => {
+    expect enter("IMPOSE algae bay domoic acid") == "OK 7" and enter("CLOSE bay survey") == "OK 8"
+    expect enter("REOPEN bay") == "ERR other_causes"
+    expect enter("LIFT algae bay") == "OK 9 STILL_CLOSED bay" and enter("REOPEN bay") == "OK 10"
+    expect enter("IMPOSE general bay storm") == "OK 11" and enter("LIFT general bay") == "OK 12"
+    expect news_for("feed") == [
+      "UPDATE 7 bay CLOSED algae (domoic acid)",
+      "UPDATE 8 bay CLOSED algae (domoic acid); general (survey)",
+      "UPDATE 9 bay CLOSED survey",
+      "UPDATE 10 bay OPEN",
+      "UPDATE 11 bay CLOSED storm",
+      "UPDATE 12 bay OPEN",
+    ]
+  })
+}
+
+test "officials who act at once each get a run of numbers, and don't undo each other's causes" {
+  with_open_areas(() => {
+    for official in ["bo", "cy"] { sign_in(official) }
+    expect enter("IMPOSE rain bay,cove") == "OK 8"
+    (imposed, lifted, lifted_too) = simulate(
+      only: [],
+      () => tasks.all(
+        () => enter("IMPOSE algae cove,bay"),
+        () => enter("LIFT rain bay,cove", "bo"),
+        () => enter("LIFT rain bay,cove", "cy"),
+      ),
+    )
+
+    expect imposed is "OK 10" | "OK 12"
+    accepted = if imposed == "OK 10" { "OK 12 STILL_CLOSED bay,cove" } else { "OK 10" }
+    expect [lifted, lifted_too].sorted() == ["ERR no_such_closure bay", accepted]
+    expect news_for("later")
+      == ["SNAPSHOT 12 3", "AREA bay CLOSED algae", "AREA cove CLOSED algae", "AREA spit OPEN"]
   })
 }

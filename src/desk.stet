@@ -87,8 +87,11 @@ type Request = enter(Command) | list(Name?)
 type Mistake = bad_command | bad_cause | bad_name | too_many_named | bad_reason
 
 fn parse_request(line: [u8]) -> Request fails Mistake {
-  // Nothing else is taken for a reopening.
+  // Nothing else is taken for a reopening, or for the lifting of a cause.
   claim if succeeds and result is :enter(:reopen(area)) { line.trim() == "REOPEN " + area }
+  claim if succeeds and result is :enter(:lift(cause, _)) {
+    line.trim().starts_with("LIFT " + cause + " ")
+  }
 
   text = line.utf8() else fail Mistake.bad_command
   (verb, arguments) = text.trim().cut(' ')
@@ -103,6 +106,9 @@ fn parse_request(line: [u8]) -> Request fails Mistake {
     "IMPOSE" => {
       (names, reason) = (rest else fail Mistake.bad_command).cut(' ')
       :enter(:impose(parse_cause(first), parse_names(names), parse_reason(reason else "")))
+    }
+    "LIFT" if rest is some(names) and not names.has(' ') => {
+      :enter(:lift(parse_cause(first), parse_names(names)))
     }
     "LIST" if rest is none => :list(parse_name(first))
     else => fail Mistake.bad_command
@@ -128,7 +134,10 @@ unique type Attempt { ticket: Ticket } cleanup Unsaved.give_up(ticket)
 fn save(command: Command, official: Str) -> Text {
   // It says OK exactly when the store has saved this command's notices, and gives the last number.
   claim result.starts_with("OK") == (Database<State>.change<Receipt> returned _)
-  claim every Database<State>.change<Receipt> returned receipt { result == "OK {receipt.last}" }
+  claim every Database<State>.change<Receipt> returned receipt {
+    result == confirmation(command, receipt)
+  }
+
   claim Database.change called
   claim before State.enter(_, entered, _) { entered == command }
 
@@ -161,13 +170,25 @@ fn save(command: Command, official: Str) -> Text {
 
   Unsaved.note_saved(attempt.ticket, command)
   log_notices(command, official, receipt)
-  "OK {receipt.last}"
+  confirmation(command, receipt)
+}
+
+fn confirmation(command: Command, receipt: Receipt) -> Text {
+  claim result == "OK {receipt.last}"
+    or (command is :lift(_, _) and result.starts_with("OK {receipt.last} STILL_CLOSED "))
+
+  closed = receipt.notices.filter(it => it.status is :closed(_)).map(it => it.area)
+  if command is :lift(_, _) and not closed.is_empty() {
+    "OK {receipt.last} STILL_CLOSED {closed.join(",")}"
+  } else {
+    "OK {receipt.last}"
+  }
 }
 
 fn refusal_reply(command: Command, refusal: Refusal) -> Text {
   match command {
     :add(_, _) | :close(_, _) | :reopen(_) => "ERR {refusal.fault.name}"
-    :impose(_, _, _) => "ERR {refusal.fault.name} {refusal.area}"
+    :impose(_, _, _) | :lift(_, _) => "ERR {refusal.fault.name} {refusal.area}"
   }
 }
 

@@ -64,7 +64,13 @@ pub spec fn State.adds_to(self, before: State, added: [Notice]) -> Bool {
   }
 }
 
-pub type Fault = area_exists | no_such_area | too_many_areas | too_many_causes | other_causes
+pub type Fault =
+  | area_exists
+  | no_such_area
+  | too_many_areas
+  | too_many_causes
+  | no_such_closure
+  | other_causes
 
 // The first area that's at fault.
 pub data Refusal { area: Name, fault: Fault }
@@ -124,7 +130,7 @@ pub fn State.enter(edit self, command: Command, origin: Origin) -> Receipt fails
       :add(_, reason) | :close(_, reason) | :impose(_, _, reason) => {
         area.impose(command.cause(), reason, origin)
       }
-      :reopen(_) => area.lift(command.cause())
+      :reopen(_) | :lift(_, _) => area.lift(command.cause())
     }
 
     notices.push(@publish(name, area))
@@ -144,7 +150,8 @@ fn State.fault_in(self, name: Name, command: Command) -> Fault? {
     :add(_, _) => :area_exists
     :reopen(_) if area.has_other_causes() => :other_causes
     :impose(cause, _, _) if not area.has_room_for(cause) => :too_many_causes
-    :close(_, _) | :reopen(_) | :impose(_, _, _) => none
+    :lift(cause, _) if not area.closures.has(cause) => :no_such_closure
+    :close(_, _) | :reopen(_) | :impose(_, _, _) | :lift(_, _) => none
   }
 }
 
