@@ -1,6 +1,6 @@
 // The commands for causes, as an official and a boat see them.
 import tasks
-import server/scenarios { checkpoint, host, kill, start, wait, write_bytes }
+import server/scenarios { checkpoint, host, kill, power_loss, start, wait, write_bytes }
 import ./scenes {
   enter, news_for, next_second, send, set_up_open_areas, sign_in, sign_in_as_bo, with_server,
 }
@@ -179,5 +179,27 @@ test "officials who act at once each get a run of numbers, and don't undo each o
     expect [lifted, lifted_too].sorted() == ["ERR no_such_closure bay", accepted]
     expect news_for("later")
       == ["SNAPSHOT 12 3", "AREA bay CLOSED algae", "AREA cove CLOSED algae", "AREA spit OPEN"]
+  })
+}
+
+test "whatever fails, a command takes effect in all of its areas or in none" {
+  with_open_areas(() => {
+    expect enter("IMPOSE rain bay,cove,spit") == "OK 9"
+    _ = news_for("feed")
+    (command, status) = each(("IMPOSE algae", "CLOSED algae; rain"), ("LIFT rain", "OPEN"))
+    (reply, heard) = simulate(() => (enter("{command} spit,bay,cove"), send("feed", "")))
+
+    power_loss()
+    start([])
+    after = news_for("after")
+    is_saved = after[0] == "SNAPSHOT 12 3"
+    if is_saved {
+      expect reply != "ERR not_saved"
+    } else {
+      expect after[0] == "SNAPSHOT 9 3" and reply != "OK 12" and not heard.contains("UPDATE")
+    }
+
+    expected = if is_saved { status } else { "CLOSED rain" }
+    expect after[1..] == ["AREA bay {expected}", "AREA cove {expected}", "AREA spit {expected}"]
   })
 }

@@ -4,7 +4,7 @@ import server/scenarios {
   HostProcess, becomes_true, consistently, heal_network, host, partition, power_loss,
   set_disk_fault, start, wait,
 }
-import ./scenes { enter, send, set_up_areas, sign_in, token, with_server }
+import ./scenes { enter, send, set_up_areas, set_up_open_areas, sign_in, token, with_server }
 
 with scenarios
 
@@ -159,6 +159,61 @@ test "nor after a failed sync, or a command for that area that's refused" {
 
     expect enter("REOPEN samish") == "OK 4"
     expect becomes_true(30s, () => shows(boat, "OPEN"))
+  })
+}
+
+// Listens for long enough that one is due.
+fn hears_heartbeats() -> Bool {
+  _ = send("listener", "")
+  wait(6s)
+  send("listener", "").contains("HEARTBEAT")
+}
+
+test "nor once another cause is lifted from an area whose closure failed" {
+  with_boat(boat => {
+    expect enter("IMPOSE algae samish") == "OK 4"
+    set_disk_fault(:full)
+    expect enter("IMPOSE rain samish") == "ERR not_saved"
+    expect hears_heartbeats()
+
+    set_disk_fault(:ok)
+    expect enter("LIFT algae samish") == "OK 5"
+    wait(20s)
+    expect consistently(1m, () => shows(boat, "UNKNOWN"))
+    expect enter("LIST samish") == "OK 1\nUNSAVED samish rain"
+
+    // Neither another cause nor a refusal clears it.
+    expect enter("REOPEN samish") == "OK 6"
+    expect enter("LIFT rain samish") == "ERR no_such_closure samish"
+    expect not hears_heartbeats()
+    expect enter("IMPOSE rain samish") == "OK 7" and hears_heartbeats()
+  })
+}
+
+test "a closure of several areas that failed is cleared area by area" {
+  with_server(() => {
+    set_up_open_areas()
+    set_disk_fault(:full)
+    expect enter("IMPOSE rain cove,bay,cove") == "ERR not_saved"
+    set_disk_fault(:ok)
+    expect enter("LIST") == "OK 2\nUNSAVED bay rain\nUNSAVED cove rain"
+    expect enter("IMPOSE rain cove,spit") == "OK 8" and not hears_heartbeats()
+    expect enter("LIST bay") == "OK 1\nUNSAVED bay rain"
+    expect enter("IMPOSE rain bay") == "OK 9" and hears_heartbeats()
+  })
+}
+
+test "a hung IMPOSE stops the heartbeats if any of its areas is open, and a hung LIFT doesn't" {
+  with_server(() => {
+    set_up_areas()
+    set_disk_fault(:slow(1m))
+    (command, stops) = each(
+      ("IMPOSE rain drayton,samish", true),
+      ("IMPOSE rain drayton", false),
+      ("LIFT general drayton", false),
+    )
+    expect send("ann", "{command}\n", 3s) == ""
+    expect hears_heartbeats() == not stops
   })
 }
 
