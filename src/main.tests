@@ -291,55 +291,94 @@ test "however a closure races a reopening on a bad disk, no boat is left showing
 }
 
 type Area = samish | drayton
-type Action = add(Area) | close(Area) | reopen(Area) | reconnect | restart | fill_disk | free_disk
+type Cause = algae | general | rain
+type Areas = List<Area> where 1 <= it.size <= 3
+
+type Action =
+  | add(Area)
+  | close(Area)
+  | reopen(Area)
+  | impose(Cause, Areas)
+  | lift(Cause, Areas)
+  | reconnect
+  | restart
+  | fill_disk
+  | free_disk
+
 type Actions = List<Action> where it.size <= 10
 
 // What the spec and NOTES.md say, with no numbers or messages.
 data Model {
-  is_open: Map<Area, Bool> = Map(),
-  lost_closures: Set<Area> = Set(),
+  added: Set<Area> = Set(),
+  closures: Set<(Area, Cause)> = Set(),
+  lost_closures: Set<(Area, Cause)> = Set(),
   is_disk_full: Bool = false,
 }
 
+fn Model.is_closed(self, area: Area) -> Bool { Cause.all.any(it => @closures.has((area, it))) }
+
 fn Model.sign(self, area: Area) -> Str {
-  is_in_doubt = @lost_closures.any(lost => @is_open.get(lost) == true)
-  match @is_open.get(area) {
-    some(false) => "CLOSED"
-    some(true) if not is_in_doubt => "OPEN"
-    else => "UNKNOWN"
+  is_in_doubt = @lost_closures.any(((lost, _)) => not @is_closed(lost))
+  if @is_closed(area) { return "CLOSED" }
+  if @added.has(area) and not is_in_doubt { "OPEN" } else { "UNKNOWN" }
+}
+
+fn Model.allows(self, verb: Str, cause: Cause, area: Area) -> Bool {
+  match verb {
+    "ADD" => not @added.has(area)
+    "LIFT" => @closures.has((area, cause))
+    "REOPEN" => {
+      @added.has(area) and not @closures.has((area, :algae)) and not @closures.has((area, :rain))
+    }
+    else => @added.has(area)
   }
 }
 
-fn Model.enter(edit self, verb: Str, area: Area) {
-  reply = enter("{verb} {area.name}")
-  is_valid = @is_open.has(area) == (verb != "ADD")
+fn Model.enter(edit self, verb: Str, cause: Cause, areas: [Area]) {
+  names = areas.map(area => area.name).join(",")
+  reply =
+    enter(if verb is "IMPOSE" | "LIFT" { "{verb} {cause.name} {names}" } else { "{verb} {names}" })
+  is_valid = areas.all(area => @allows(verb, cause, area))
   expect reply.starts_with("OK") == (is_valid and not @is_disk_full)
-  if reply.starts_with("OK") {
-    @is_open[area] = verb == "REOPEN"
-    @lost_closures.swap_remove(area)
-  } else if verb == "CLOSE" and is_valid {
-    @lost_closures.add(area)
+  for area in areas {
+    key = (area, cause)
+    if reply.starts_with("OK") {
+      @added.add(area)
+      if verb is "REOPEN" | "LIFT" { @closures.swap_remove(key) } else { @closures.add(key) }
+      @lost_closures.swap_remove(key)
+    } else if verb is "CLOSE" | "IMPOSE" and is_valid {
+      @lost_closures.add(key)
+    }
   }
 }
 
-test "a boat's board agrees with a plain model" (actions: Actions) {
+// The first three words of each line that LIST gives after its count.
+fn Model.listing(self) -> List<Text> {
+  standing = @closures.map(((area, cause)) => "CLOSURE {area.name} {cause.name}")
+  lost = @lost_closures.map(((area, cause)) => "UNSAVED {area.name} {cause.name}")
+  standing.sorted() + lost.sorted()
+}
+
+test "a boat's board and LIST agree with a plain model" (actions: Actions) {
   with_server(() => {
     sign_in("ann")
     expect enter("ADD samish") == "OK 1" and enter("REOPEN samish") == "OK 2"
-    var model = Model { is_open: Map.of_pairs([(Area.samish, true)]) }
+    var model = Model { added: Set.of([Area.samish]) }
     boat = host("boat").start_command("--server server:8090 samish drayton", program: "boat")
     for action in actions {
       match action {
-        :add(area) => model.enter("ADD", area)
-        :close(area) => model.enter("CLOSE", area)
-        :reopen(area) => model.enter("REOPEN", area)
+        :add(area) => model.enter("ADD", :general, [area])
+        :close(area) => model.enter("CLOSE", :general, [area])
+        :reopen(area) => model.enter("REOPEN", :general, [area])
+        :impose(cause, areas) => model.enter("IMPOSE", cause, areas)
+        :lift(cause, areas) => model.enter("LIFT", cause, areas)
         :reconnect => host("boat").pause(25s)
         :restart => {
           power_loss()
           set_disk_fault(:ok)
           start([])
           sign_in("ann")
-          model = Model { is_open: model.is_open }
+          model = Model { added: model.added, closures: model.closures }
         }
         :fill_disk | :free_disk => {
           model.is_disk_full = action is :fill_disk
@@ -353,6 +392,9 @@ test "a boat's board agrees with a plain model" (actions: Actions) {
         line = output.lines().last_where(it => it.contains(area.name)) else ""
         expect line.cut(' ').0 == model.sign(area)
       }
+
+      listed = enter("LIST")
+      expect listed.lines()[1..].map(line => line.words().list()[..3].join(" ")) == model.listing()
     }
   })
 }
