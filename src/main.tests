@@ -4,7 +4,9 @@ import server/scenarios {
   HostProcess, becomes_true, consistently, heal_network, host, partition, power_loss,
   set_disk_fault, start, wait,
 }
-import ./scenes { enter, send, set_up_areas, set_up_open_areas, sign_in, token, with_server }
+import ./scenes {
+  enter, news_for, send, set_up_areas, set_up_open_areas, sign_in, token, with_server,
+}
 
 with scenarios
 
@@ -424,5 +426,54 @@ test "the tool says when a notice wasn't entered, or may not have been" {
     set_disk_fault(:slow(1m))
     unanswered = official("close samish")
     expect unanswered.exit_code == 1 and unanswered.stderr.contains("NOT CONFIRMED")
+  })
+}
+
+test "the tool imposes, lists and lifts causes" {
+  with_server(() => {
+    set_up_open_areas()
+    expect official("list").stdout == "" and official("list").exit_code == 0
+    expect official("impose algae bay 'domoic acid'").stdout == "entered as update 7\n"
+    expect official("impose rain cove,bay").stdout == "entered as update 9\n"
+    for (area, count) in [("", 3), ("bay", 2)] {
+      listed = official("list {area}")
+      expect listed.exit_code == 0 and "OK {count}\n{listed.stdout}" == "{enter("LIST {area}")}\n"
+    }
+
+    _ = news_for("feed")
+    lifted = official("lift rain bay,cove")
+    expect lifted.exit_code == 0 and lifted.stdout == "entered as update 11\nstill closed: bay\n"
+    expect news_for("feed") == ["UPDATE 10 bay CLOSED algae (domoic acid)", "UPDATE 11 cove OPEN"]
+    expect official("lift algae bay").stdout == "entered as update 12\n"
+  })
+}
+
+test "the tool explains each refusal of those, with its area" {
+  with_server(() => {
+    set_up_open_areas()
+    for i in 1..=8 { expect enter("IMPOSE c{i} bay") == "OK {6 + i}" }
+    refusals: List<(Text, Text)> = [
+      ("impose oil spit,covr", "NOT ENTERED: there's no area with that name (covr)"),
+      ("impose oil spit,bay", "NOT ENTERED: that area already has 8 causes besides general (bay)"),
+      ("impose oil spit{",spit".repeat(100)}", "NOT ENTERED: a command can name at most 100 areas"),
+      ("lift c1 bay,cove", "NOT ENTERED: that area isn't closed for that cause (cove)"),
+      (
+        "reopen bay",
+        "NOT ENTERED: that area is closed for other causes, which have to be lifted (bay)",
+      ),
+      ("list covr", "NOT LISTED: there's no area with that name (covr)"),
+    ]
+    for (arguments, words) in refusals {
+      refused = official(arguments)
+      expect refused.exit_code == 1 and refused.stdout == "" and refused.stderr.contains(words)
+    }
+
+    // The first would otherwise close only spit, with "cove" for its reason.
+    for arguments in ["impose oil 'spit cove'", "impose oil spit,", "lift 'c1 bay\nLIFT c2' bay"] {
+      mistaken = official(arguments)
+      expect mistaken.exit_code == 2 and mistaken.stderr.contains("lower-case letters")
+    }
+
+    expect news_for("feed")[0] == "SNAPSHOT 14 3"
   })
 }
