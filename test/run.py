@@ -1,5 +1,5 @@
 #!/usr/bin/env python3
-"""Runs the built programs on real sockets, with the most areas, stalled boats and a full feed."""
+"""Runs the built programs on real sockets, with the most areas and causes, and a full feed."""
 import asyncio
 import contextlib
 import os
@@ -106,6 +106,46 @@ async def run_at_full_size():
     assert await server.wait() == 0
 
 
+async def run_tool(*arguments):
+    tool = await launch(f"{os.environ['BIN']}/official", "--desk", str(DESK), *arguments)
+    output = (await tool.communicate())[0].decode()
+    assert tool.returncode == 0
+    return output.splitlines()
+
+
+async def run_with_the_most_causes():
+    folder = tempfile.mkdtemp(dir=".")
+    server = await start_server(cwd=folder)
+    await enter_together([f"ADD {area} {REASON}" for area in AREAS], 1)
+    assert await enter([f"IMPOSE storm {','.join(AREAS)}"] * 2) == ["ERR too_many_named"] * 2
+
+    # A boat keeps up while one official enters the longest commands as fast as they're taken.
+    causes = [str(i) * 20 for i in range(8)]
+    hundreds = [",".join(AREAS[i : i + 100]) for i in range(0, 2000, 100)]
+    commands = [f"IMPOSE {cause} {names} {REASON}" for cause in causes for names in hundreds]
+    reader, _ = await connect_boat(2000)
+    last_update = f"UPDATE 18000 {AREAS[-1]} CLOSED {'; '.join(causes)}; general\n"
+    started = time.monotonic()
+    replies, _ = await asyncio.gather(enter(commands), wait_for_line(reader, last_update))
+    assert replies == [f"OK {number}" for number in range(2100, 18001, 100)]
+    print(f"{len(commands)} commands for 100 areas took {time.monotonic() - started:.3f} s")
+
+    server.kill()
+    await server.wait()
+    server = await start_server(cwd=folder)
+    started = time.monotonic()
+    listed = [line.split(" ") for line in await run_tool("list")]
+    print(f"{len(listed)} closures were listed in {time.monotonic() - started:.3f} s")
+    assert [words[:4] + words[5:] for words in listed] == [
+        ["CLOSURE", area, cause, "ann", REASON] for area in AREAS for cause in [*causes, "general"]
+    ]
+
+    lifted = await run_tool("lift", causes[0], hundreds[0])
+    assert lifted == ["entered as update 18100", f"still closed: {hundreds[0]}"]
+    server.terminate()
+    assert await server.wait() == 0
+
+
 def allow_few_files():
     resource.setrlimit(resource.RLIMIT_NOFILE, (512, 512))
 
@@ -142,6 +182,7 @@ async def run_with_a_full_feed():
 async def run():
     try:
         await asyncio.wait_for(run_at_full_size(), 240)
+        await asyncio.wait_for(run_with_the_most_causes(), 120)
         await asyncio.wait_for(run_with_a_full_feed(), 60)
     finally:
         for process in processes:
