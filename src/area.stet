@@ -55,6 +55,7 @@ pub fn Area.impose(edit self, cause: Cause, reason: Reason, origin: Origin) {
   }
 
   claim @keeps_others(old self, cause)
+  claim if cause == "general" and @closures.size == 1 { @status == :closed(reason) }
 
   edit closure = @closures.get_or_insert(cause, Closure { reason, origin })
   closure.reason = reason
@@ -76,6 +77,9 @@ pub spec fn Area.keeps_others(self, before: Area, cause: Cause) -> Bool {
 
 fn status_of(closures: Map<Cause, Closure>) -> Status {
   claim (result is :open) == closures.is_empty()
+  claim if closures.size == 1 and closures.get(general) is some(only) {
+    result == :closed(only.reason)
+  }
 
   if closures.is_empty() { return :open }
   if closures.size == 1 and closures.get(general) is some(only) { return :closed(only.reason) }

@@ -13,6 +13,10 @@ pub type Command =
   | lift(Cause, Names)
 
 pub fn Command.cause(self) -> Cause {
+  claim every area: Name, cause: Cause {
+    (@names(area) and cause == result) == (@closes(area, cause) is not none or @lifts(area, cause))
+  }
+
   match self {
     :add(_, _) | :close(_, _) | :reopen(_) => general
     :impose(cause, _, _) | :lift(cause, _) => cause
@@ -21,6 +25,9 @@ pub fn Command.cause(self) -> Cause {
 
 // Returns each area once, in the order in which they're first named.
 pub fn Command.areas(self) -> List<Name> {
+  claim 1 <= result.size <= 100 and has_no_repeats(result)
+  claim every area: Name { result.has(area) == @names(area) }
+
   match self {
     :add(area, _) | :close(area, _) | :reopen(area) => [area]
     :impose(_, names, _) | :lift(_, names) => without_repeats(names)
@@ -28,8 +35,17 @@ pub fn Command.areas(self) -> List<Name> {
 }
 
 fn without_repeats(names: [Name]) -> List<Name> {
+  claim result.size <= names.size and has_no_repeats(result)
+  claim every name: Name { result.has(name) == names.has(name) }
+
   var distinct = List<Name>()
-  for name in names { distinct.push_unique(name) }
+  for at, name in names {
+    invariant distinct.size <= at and has_no_repeats(distinct)
+    invariant every other: Name { distinct.has(other) == names[..at].has(other) }
+
+    distinct.push_unique(name)
+  }
+
   distinct
 }
 
@@ -44,11 +60,23 @@ pub fn Command.part_for(self, area: Name) -> Command {
 
 // ## What claims go by
 
-pub spec fn Command.closes(self, area: Name, cause: Cause) -> Bool {
+pub spec fn has_no_repeats(names: [Name]) -> Bool {
+  every i in 0..names.size, j in 0..i { names[i] != names[j] }
+}
+
+pub spec fn Command.names(self, area: Name) -> Bool {
   match self {
-    :add(name, _) | :close(name, _) => area == name and cause == "general"
-    :impose(imposed, names, _) => names.has(area) and cause == imposed
-    :reopen(_) | :lift(_, _) => false
+    :add(name, _) | :close(name, _) | :reopen(name) => area == name
+    :impose(_, names, _) | :lift(_, names) => names.has(area)
+  }
+}
+
+// The reason, if it closes this area for this cause.
+pub spec fn Command.closes(self, area: Name, cause: Cause) -> Reason? {
+  match self {
+    :add(name, reason) | :close(name, reason) if area == name and cause == "general" => reason
+    :impose(imposed, names, reason) if names.has(area) and cause == imposed => reason
+    else => none
   }
 }
 

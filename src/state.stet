@@ -84,16 +84,23 @@ pub fn State.enter(edit self, command: Command, origin: Origin) -> Receipt fails
   claim if command is :close(area, _) { succeeds == (old @areas).has(area) }
   claim if fails { identical(self, old self) }
 
-  // It closes or lifts its cause in each area that it names, and leaves every other closure alone.
-  claim every area: Name, cause: Cause {
-    if succeeds and command.closes(area, cause) {
-      @closure(area, cause) is not none
-    } else if succeeds and command.lifts(area, cause) {
-      @closure(area, cause) is none
+  // It closes or lifts its cause in each area that it names, and leaves all else alone.
+  claim every area: Name {
+    if succeeds and command.names(area) {
+      @has_carried_out(command, area, origin, old self)
     } else {
-      @closure(area, cause) == (old self).closure(area, cause)
+      identical(@areas.row(area), (old @areas).row(area))
     }
   }
+
+  // So whatever is entered, an area stays closed while a closure on it isn't lifted by its cause.
+  claim every area: Name, cause: Cause {
+    if (old self).closure(area, cause) is not none and not command.lifts(area, cause) {
+      @closure(area, cause) is not none and @status(area) is some(:closed(_))
+    }
+  }
+
+  claim if succeeds and command is :reopen(area) { @status(area) is some(:open) }
 
   // Each area has a notice with the next number, and no earlier notice is rewritten.
   claim if succeeds {
@@ -108,10 +115,7 @@ pub fn State.enter(edit self, command: Command, origin: Origin) -> Receipt fails
     }
   }
 
-  claim every number in 0..=old @latest {
-    @notices.row(number) == (old @notices).row(number)
-      or (@notices.row(number) is none and number <= @latest - kept_notices)
-  }
+  claim @keeps_notices_of(old self)
 
   // So the state goes on following the history.
   claim if succeeds {
@@ -124,19 +128,84 @@ pub fn State.enter(edit self, command: Command, origin: Origin) -> Receipt fails
   }
 
   var notices = List<Notice>()
-  for name in names {
-    var area = @areas.get(name) else Area.new()
-    match command {
-      :add(_, reason) | :close(_, reason) | :impose(_, _, reason) => {
-        area.impose(command.cause(), reason, origin)
+  for at, name in names {
+    invariant @latest == old @latest + at and notices.size == at and @adds_to(old self, notices)
+    invariant every area: Name {
+      if names[..at].has(area) {
+        @has_carried_out(command, area, origin, old self)
+      } else {
+        identical(@areas.row(area), (old @areas).row(area))
       }
-      :reopen(_) | :lift(_, _) => area.lift(command.cause())
     }
 
-    notices.push(@publish(name, area))
+    invariant every i, notice in notices {
+      notice.area == names[i]
+        and @status(notice.area) == notice.status
+        and @notices.row(old @latest + 1 + i) == notice
+    }
+
+    invariant @keeps_notices_of(old self)
+
+    notices.push(@publish(name, changed_by(command, @areas.get(name) else Area.new(), origin)))
   }
 
   Receipt { notices, last: @latest }
+}
+
+spec fn State.has_carried_out(
+  self,
+  command: Command,
+  name: Name,
+  origin: Origin,
+  before: State,
+) -> Bool {
+  @areas.row(name) is some(area) and is_outcome(area, command, name, origin, before.areas.row(name))
+}
+
+// What a command makes of an area that it names.
+spec fn is_outcome(
+  area: Area,
+  command: Command,
+  name: Name,
+  origin: Origin,
+  before: Area?,
+) -> Bool {
+  (every cause: Cause {
+    spec standing = before?.closures.get(cause)
+    area.closures.get(cause)
+      == if command.closes(name, cause) is some(reason) {
+        some(Closure { ..(standing else Closure { reason, origin }), reason })
+      } else if command.lifts(name, cause) {
+        none
+      } else {
+        standing
+      }
+  })
+    and if command.closes(name, "general") is some(reason) and area.closures.size == 1 {
+      area.status == :closed(reason)
+    }
+}
+
+spec fn State.keeps_notices_of(self, before: State) -> Bool {
+  every number in 0..=before.latest {
+    @notices.row(number) == before.notices.row(number)
+      or (@notices.row(number) is none and number <= @latest - kept_notices)
+  }
+}
+
+fn changed_by(command: Command, take area: Area, origin: Origin) -> Area {
+  claim every name: Name {
+    if command.names(name) { is_outcome(result, command, name, origin, old area) }
+  }
+
+  match command {
+    :add(_, reason) | :close(_, reason) | :impose(_, _, reason) => {
+      area.impose(command.cause(), reason, origin)
+    }
+    :reopen(_) | :lift(_, _) => area.lift(command.cause())
+  }
+
+  area
 }
 
 fn State.fault_in(self, name: Name, command: Command) -> Fault? {
@@ -157,7 +226,10 @@ fn State.fault_in(self, name: Name, command: Command) -> Fault? {
 
 // Stores an area, with a notice that has the next number.
 fn State.publish(edit self, name: Name, take area: Area) -> Notice {
-  claim @adds_to(old self, [result])
+  claim result == Notice { area: name, status: (old area).status }
+  claim identical(@areas.row(name), some(old area)) and @areas.differs_only_at(old @areas, name)
+  claim @latest == old @latest + 1 and @notices.row(@latest) == result
+  claim @keeps_notices_of(old self) and @adds_to(old self, [result])
 
   notice = Notice { area: name, status: area.status }
 

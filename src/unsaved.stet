@@ -66,13 +66,19 @@ pub fn Closures.note_saved(edit self, ticket: Ticket, command: Command) {
   // A failed closure is only cleared by a command for its area and cause that was entered
   // afterward.
   claim every key, first_after in old @failed {
-    spec is_cleared =
-      command.areas().has(key.0) and command.cause() == key.1 and ticket >= first_after
+    spec is_cleared = command.names(key.0) and command.cause() == key.1 and ticket >= first_after
     @failed.get(key) == if is_cleared { none } else { first_after }
   }
 
   @saving.swap_remove(ticket)
-  for area in command.areas() {
+  areas = command.areas()
+  for at, area in areas {
+    invariant every other, first_after in old @failed {
+      spec is_cleared =
+        areas[..at].has(other.0) and command.cause() == other.1 and ticket >= first_after
+      @failed.get(other) == if is_cleared { none } else { first_after }
+    }
+
     key = (area, command.cause())
     if @failed.get(key) is some(first_after) and ticket >= first_after { @failed.swap_remove(key) }
   }
@@ -98,7 +104,18 @@ pub fn Closures.give_up(edit self, ticket: Ticket) {
   }
 
   closure = @saving.swap_remove(ticket) else return
-  for area in closure.areas { @failed[(area, closure.cause)] = @next_ticket }
+  for at, area in closure.areas {
+    invariant every other: Name, cause: Cause {
+      @failed.get((other, cause))
+        == if closure.areas[..at].has(other) and closure.cause == cause {
+          some(@next_ticket)
+        } else {
+          (old @failed).get((other, cause))
+        }
+    }
+
+    @failed[(area, closure.cause)] = @next_ticket
+  }
 }
 
 // Returns whether an area is open in `state`, though its closure has failed or is taking too long.
