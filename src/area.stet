@@ -40,9 +40,14 @@ pub fn Area.has_other_causes(self) -> Bool {
 }
 
 pub fn Area.has_room_for(self, cause: Cause) -> Bool {
+  claim result
+    == (cause == "general"
+      or @closures.has(cause)
+      or @closures.count((it, _) => it != "general") < 8)
+
   cause == general
     or @closures.has(cause)
-    or @closures.size - Int(@closures.has(general)) < max_other_causes
+    or @closures.count((it, _) => it != general) < max_other_causes
 }
 
 pub fn Area.impose(edit self, cause: Cause, reason: Reason, origin: Origin) {

@@ -1,9 +1,10 @@
-// Where the server's proofs meet the boat's. No program runs this.
+// Where the server's proofs meet the boat's, and cover any series of commands. No program runs
+// this.
 //
 // `run_server` calls the server's own functions in the order that feed.serve_boat is proved to,
 // for any commands and any timing. Its claims take what that sends through the boat's
 // `is_made_from` and `opens_only`, which are proved of every board that a connected boat draws.
-import /share/areas { Name, Notice }
+import /share/areas { Cause, Name, Notice }
 import /share/history { Feed, status_after }
 import /share/wire { Message, Millis }
 import ./area { Origin }
@@ -91,6 +92,34 @@ fn enter(
   saved_at.grow_by(receipt.notices.size, now)
 }
 
+// Enters the commands in turn, and returns the state and which of them were accepted.
+pub fn run_desk(commands: [(Command, Origin)]) -> (State, List<Command>) {
+  // An area is never open while a closure that was accepted hasn't since been lifted for its cause.
+  claim every area: Name, cause: Cause {
+    if stands_after(result.1, area, cause) { result.0.status(area) is some(:closed(_)) }
+  }
+
+  var server = State.new(), accepted = List<Command>()
+  for (command, origin) in commands {
+    invariant every area: Name, cause: Cause {
+      if stands_after(accepted, area, cause) { server.closure(area, cause) is not none }
+    }
+
+    // allow(lost-edit): this state only stands in for the store.
+    _ = server.enter(command, origin) catch _ { continue }
+    accepted.push(command)
+  }
+
+  (server, accepted)
+}
+
+pub spec fn stands_after(commands: [Command], area: Name, cause: Cause) -> Bool {
+  any closed, command in commands {
+    command.closes(area, cause) is not none
+      and every later in closed + 1..commands.size { not commands[later].lifts(area, cause) }
+  }
+}
+
 // A heartbeat counts every notice that was saved before its time.
 spec fn is_timely(message: Message, saved_at: [Millis], clock: Int) -> Bool {
   if message is :heartbeat(latest, sent) {
@@ -138,4 +167,18 @@ test "the run that's proved about sends what the real server does" {
     == "SNAPSHOT 2 1\nAREA samish OPEN\nHEARTBEAT 2 0\nUPDATE 3 samish CLOSED algae\nHEARTBEAT 3 5000\n"
   expect run.notices.map(notice => notice.status) == [:closed(""), :open, :closed("algae")]
   expect run.saved_at == [0, 0, 1_000]
+}
+
+test "the desk that's proved about accepts and refuses commands" {
+  commands: List<Command> = [
+    :add("bay", ""),
+    :reopen("bay"),
+    :impose("algae", ["bay"], ""),
+    :impose("rain", ["bay"], ""),
+    :lift("rain", ["bay"]),
+    :reopen("bay"),
+  ]
+  origin = Origin { official: "ann", at: Moment.epoch() }
+  (server, accepted) = run_desk(commands.map(command => (command, origin)))
+  expect accepted == commands[..5] and not server.is_open("bay")
 }

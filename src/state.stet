@@ -80,7 +80,9 @@ pub data Receipt { notices: List<Notice>, last: Number }
 
 // Carries out an official's command, in all of its areas or in none.
 pub fn State.enter(edit self, command: Command, origin: Origin) -> Receipt fails Refusal {
-  // An area that exists can always be closed. A refusal changes nothing.
+  // It's refused only if an area is at fault, which one that exists never is for a CLOSE. A refusal
+  // changes nothing.
+  claim succeeds == every area in command.areas() { (old self).allows(command, area) }
   claim if command is :close(area, _) { succeeds == (old @areas).has(area) }
   claim if fails { identical(self, old self) }
 
@@ -116,6 +118,11 @@ pub fn State.enter(edit self, command: Command, origin: Origin) -> Receipt fails
   }
 
   claim @keeps_notices_of(old self)
+
+  // A closure's notices all say so.
+  claim if succeeds and command is :add(_, _) | :close(_, _) | :impose(_, _, _) {
+    every notice in result.notices { notice.status is :closed(_) }
+  }
 
   // So the state goes on following the history.
   claim if succeeds {
@@ -208,7 +215,20 @@ fn changed_by(command: Command, take area: Area, origin: Origin) -> Area {
   area
 }
 
+spec fn State.allows(self, command: Command, name: Name) -> Bool {
+  area = @areas.row(name) else return command is :add(_, _) and @areas.size() < 2_000
+  match command {
+    :add(_, _) => false
+    :close(_, _) => true
+    :reopen(_) => every cause, _ in area.closures { cause == "general" }
+    :impose(cause, _, _) => area.has_room_for(cause)
+    :lift(cause, _) => area.closures.has(cause)
+  }
+}
+
 fn State.fault_in(self, name: Name, command: Command) -> Fault? {
+  claim (result is none) == @allows(command, name)
+
   area = @areas.get(name) else {
     // Closing doesn't add an area, or a misspelled closure would seem to have worked.
     if command is not :add(_, _) { return :no_such_area }
