@@ -39,13 +39,7 @@ fn without_repeats(names: [Name]) -> List<Name> {
   claim every name: Name { result.has(name) == names.has(name) }
 
   var distinct = List<Name>()
-  for at, name in names {
-    invariant distinct.size <= at and has_no_repeats(distinct)
-    invariant every other: Name { distinct.has(other) == names[..at].has(other) }
-
-    distinct.push_unique(name)
-  }
-
+  for name in names { distinct.push_unique(name) }
   distinct
 }
 

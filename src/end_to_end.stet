@@ -1,5 +1,4 @@
-// Where the server's proofs meet the boat's, and cover any series of commands. No program runs
-// this.
+// Where the server's proofs meet the boat's. No program runs this.
 //
 // `run_server` calls the server's own functions in the order that feed.serve_boat is proved to,
 // for any commands and any timing. Its claims take what that sends through the boat's
@@ -92,7 +91,8 @@ fn enter(
   saved_at.grow_by(receipt.notices.size, now)
 }
 
-// Enters the commands in turn, and returns the state and which of them were accepted.
+// Stands in for the desk. It enters the commands in turn, and returns the state and which of them
+// were accepted.
 pub fn run_desk(commands: [(Command, Origin)]) -> (State, List<Command>) {
   // An area is never open while a closure that was accepted hasn't since been lifted for its cause.
   claim every area: Name, cause: Cause {
