@@ -36,6 +36,10 @@ None.
   areas is open, so boats show unknown. A failed one is cleared area by area, by a saved command for
   that area and cause that was entered after the failure, or by a restart. Until then LIST has it as
   UNSAVED.
+- In LIST, a space, a control character or a `%` in an official's name is percent-encoded.
+- An IMPOSE, LIFT or LIST line may be 256 KiB, which is enough to name every area and be told that it's
+  too many. Any other may be 1,024 bytes. A longer one is a `bad_command`.
+- out/official itself refuses a bad cause, name or reason, and exits with 2.
 - The desk takes one connection's commands in turn, so one that's sent behind a save that hangs hasn't
   been entered yet. out/official makes a connection for each.
 - The server logs each notice with its official's name, and keeps only the latest 1,000 in its data.
