@@ -1,7 +1,9 @@
 # Notes
 
 ## Open questions
-None.
+- Should `IMPOSE cause ALL` close the other areas when one already has 8 causes? The ticket says that it
+  closes every area, and doesn't lift that limit. By rule 9 it's refused whole, with `too_many_causes`
+  and the first such area, so nobody takes a coast with a hole in it for closed.
 
 ## Rules that must always hold
 1. My boat shows an area as open only if it has every update since its snapshot, and they leave it open.
@@ -15,6 +17,7 @@ None.
 7. Only an official can close or reopen an area.
 8. An area never opens while a confirmed closure on it hasn't been lifted for its own cause.
 9. A command for several areas takes effect in all of them or in none, even in a power cut.
+10. `LIFT cause ALL` removes no other cause.
 
 ## Other rules
 - An area has to be added before it can be closed, so a misspelled closure is refused.
@@ -28,6 +31,9 @@ None.
   and when stay as they were, even if old data doesn't say.
 - IMPOSE and LIFT name 1 to 100 areas, counting repeats. They make one update for each area, even one
   that stays closed, in the order in which they're first named.
+- `ALL`, in capitals and alone, may stand for the names in IMPOSE and LIFT. IMPOSE then acts on every
+  area that there is when its turn comes, and LIFT on each where the cause stands, in byte order of
+  name. It's refused if there's no such area, and the cause `general` is a `bad_cause` with it.
 - A refused IMPOSE, LIFT or LIST changes nothing and keeps the connection. A bad cause comes first, then
   a bad name, too many names and a bad reason, and then the first area that's at fault.
 - A boat is given the reason alone for an area that's closed only for `general`. Otherwise it's given
@@ -36,15 +42,19 @@ None.
   areas is open, so boats show unknown. A failed one is cleared area by area, by a saved command for
   that area and cause that was entered after the failure, or by a restart. Until then LIST has it as
   UNSAVED.
+- An IMPOSE of ALL that fails is UNSAVED in each area that the server had by then. A LIFT of ALL clears
+  nothing in the areas that it passes over.
 - In LIST, a space, a control character or a `%` in an official's name is percent-encoded.
 - An IMPOSE, LIFT or LIST line may be 256 KiB, which is enough to name every area and be told that it's
   too many. Any other may be 1,024 bytes. A longer one is a `bad_command`.
-- out/official itself refuses a bad cause, name or reason, and exits with 2.
+- out/official itself refuses a bad cause, name or reason, and exits with 2. It leaves `general` with
+  `ALL` to the desk, and exits with 1.
 - The desk takes one connection's commands in turn, so one that's sent behind a save that hangs hasn't
   been entered yet. out/official makes a connection for each.
-- The server logs each notice with its official's name, and keeps only the latest 1,000 in its data.
-- A boat is disconnected if it's over 1,000 updates behind, if it sends anything, or if the server has
-  been unable to write to it for 30 seconds.
+- The server logs each notice with its official's name, and keeps only the latest 2,200 in its data.
+- A boat is disconnected if it's over 2,200 updates behind, if it sends anything, or if the server has
+  been unable to write to it for 30 seconds. One command makes at most 2,000 updates, but several that
+  are saved together can pass the limit, and boats then come back for a snapshot.
 - The server takes as many boats as its memory and file limits allow, at 640 KB each, and hangs up on
   the rest. The desk has 64 places of its own, and hangs up after 15 idle minutes, a wrong token or a
   line that isn't a command.
