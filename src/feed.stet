@@ -12,7 +12,7 @@ import ./unsaved { Unsaved }
 
 pub const options: listener.Options = listener.Options {
   files_per_connection: 0,
-  memory_per_connection: max_areas * 320,  // A stalled boat may hold the largest snapshot.
+  memory_per_connection: max_areas * 320,  // A stalled boat may hold the largest snapshot or batch.
   write_timeout: 30s,
   shutdown_timeout: 4s,
 }
@@ -121,7 +121,7 @@ pub fn news(state: State, sent: Number, heartbeat: Millis?) -> List<Message>? {
   }
 
   claim every notices: List<Notice> {
-    if state.follows(notices) { (result is none) == (state.latest - sent > 1_000) }
+    if state.follows(notices) { (result is none) == (state.latest - sent > 2_200) }
   }
 
   var messages = try state.updates_after(sent)

@@ -73,12 +73,18 @@ test "a stalled boat holds up nobody, and catches up if it can" {
   with_server(() => {
     set_up_areas()
     for boat in ["stalled", "prompt"] { expect receive(boat).starts_with("SNAPSHOT 3") }
-    flood(4, hundreds: 8)  // That's over twice what a connection buffers.
+    flood(4, hundreds: 21)  // That's more than one for each of the most areas.
 
     lines = without_heartbeats(receive("stalled"))
-    expect lines.size == 800
+    expect lines.size == 2_100
     for i, line in lines { expect line.starts_with("UPDATE {4 + i} ") }
   })
+}
+
+test "the longest batch fits in the memory that a boat is allowed" {
+  notice = Notice { area: "x".repeat(64), status: :closed("x".repeat(200)) }
+  longest = Message.update(999_999_999, notice).line()
+  expect kept_notices * longest.size <= options.memory_per_connection
 }
 
 test "a boat that's too far behind is disconnected, and isn't sent a feed with a hole in it" {

@@ -7,8 +7,10 @@ import /share/wire { Message, Snapshot }
 import ./area { Area, Closure, Origin }
 import ./command { Command }
 
-// A boat that falls further behind than this has to start again from a snapshot.
-pub const kept_notices = 1_000
+// A boat that falls further behind than this has to start again from a snapshot. It leaves room
+// for a notice about every area at once, and is as many as fit in the memory that a boat is
+// allowed.
+pub const kept_notices = 2_200
 
 pub type State {
   pub readonly latest: Number = 0,
