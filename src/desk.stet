@@ -143,8 +143,10 @@ fn save(command: Command, official: Str) -> Text {
 
   // A closure is noted before the save begins, and only its own success or refusal takes it off.
   claim before Database.change(_, _, _) { Unsaved.begin(command) returned _ }
-  claim before Unsaved.note_saved(ticket, saved) {
-    Database.change returned _ and Unsaved.begin returned ticket and saved == command
+  claim before Unsaved.note_saved(ticket, cause, areas) {
+    Unsaved.begin returned ticket
+      and cause == command.cause()
+      and any Database<State>.change<Receipt> returned receipt { areas == receipt.areas() }
   }
 
   claim before Unsaved.note_refused(ticket) { Unsaved.begin returned ticket }
@@ -168,7 +170,7 @@ fn save(command: Command, official: Str) -> Text {
     }
   }
 
-  Unsaved.note_saved(attempt.ticket, command)
+  Unsaved.note_saved(attempt.ticket, command.cause(), receipt.areas())
   log_notices(command, official, receipt)
   confirmation(command, receipt)
 }

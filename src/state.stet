@@ -80,6 +80,12 @@ pub data Refusal { area: Name, fault: Fault }
 // A command's notices, and the number of the last.
 pub data Receipt { notices: List<Notice>, last: Number }
 
+pub fn Receipt.areas(self) -> List<Name> {
+  claim result.size == @notices.size and every i, area in result { area == @notices[i].area }
+
+  @notices.map(notice => notice.area)
+}
+
 // Carries out an official's command, in all of its areas or in none.
 pub fn State.enter(edit self, command: Command, origin: Origin) -> Receipt fails Refusal {
   // It's refused only if an area is at fault, which one that exists never is for a CLOSE. A refusal

@@ -60,26 +60,25 @@ pub fn Closures.begin(edit self, command: Command, now: MonotonicTime) -> Ticket
   ticket
 }
 
-pub fn Closures.note_saved(edit self, ticket: Ticket, command: Command) {
+// The command for this cause was saved, and made a notice for each of these areas.
+pub fn Closures.note_saved(edit self, ticket: Ticket, cause: Cause, areas: [Name]) {
   claim not @saving.has(ticket) and @keeps_others(old self, ticket)
 
   // A failed closure is only cleared by a command for its area and cause that was entered
   // afterward.
   claim every key, first_after in old @failed {
-    spec is_cleared = command.names(key.0) and command.cause() == key.1 and ticket >= first_after
+    spec is_cleared = areas.has(key.0) and cause == key.1 and ticket >= first_after
     @failed.get(key) == if is_cleared { none } else { first_after }
   }
 
   @saving.swap_remove(ticket)
-  areas = command.areas()
   for at, area in areas {
     invariant every other, first_after in old @failed {
-      spec is_cleared =
-        areas[..at].has(other.0) and command.cause() == other.1 and ticket >= first_after
+      spec is_cleared = areas[..at].has(other.0) and cause == other.1 and ticket >= first_after
       @failed.get(other) == if is_cleared { none } else { first_after }
     }
 
-    key = (area, command.cause())
+    key = (area, cause)
     if @failed.get(key) is some(first_after) and ticket >= first_after { @failed.swap_remove(key) }
   }
 }
