@@ -1,9 +1,12 @@
-// What an official can enter. Each command closes or lifts one cause, in each area that it names.
+// What an official can enter. Each command closes or lifts one cause, in named areas or in all.
 import /share/areas { Cause, Name, Reason }
 import ./area { general }
 
 // The areas as they were named, with any repeats.
 pub type Names = List<Name> where 1 <= it.size <= 100
+
+// The cause general keeps new and disused areas closed, so no command changes it everywhere.
+pub type OtherCause = Cause where it != general
 
 pub type Command =
   | add(Name, Reason)
@@ -11,6 +14,7 @@ pub type Command =
   | reopen(Name)
   | impose(Cause, Names, Reason)
   | lift(Cause, Names)
+  | impose_all(OtherCause, Reason)
 
 pub fn Command.cause(self) -> Cause {
   claim every area: Name, cause: Cause {
@@ -20,17 +24,23 @@ pub fn Command.cause(self) -> Cause {
   match self {
     :add(_, _) | :close(_, _) | :reopen(_) => general
     :impose(cause, _, _) | :lift(cause, _) => cause
+    :impose_all(cause, _) => cause
   }
 }
 
-// Returns each area once, in the order in which they're first named.
-pub fn Command.areas(self) -> List<Name> {
-  claim 1 <= result.size <= 100 and has_no_repeats(result)
-  claim every area: Name { result.has(area) == @names(area) }
+// Returns each area once, in the order in which they're first named, or none for ALL.
+pub fn Command.named_areas(self) -> List<Name>? {
+  claim (result is none) == @is_for_all()
+  claim if result is some(areas) {
+    1 <= areas.size <= 100
+      and has_no_repeats(areas)
+      and every area: Name { areas.has(area) == @names(area) }
+  }
 
   match self {
     :add(area, _) | :close(area, _) | :reopen(area) => [area]
     :impose(_, names, _) | :lift(_, names) => without_repeats(names)
+    :impose_all(_, _) => none
   }
 }
 
@@ -47,7 +57,7 @@ fn without_repeats(names: [Name]) -> List<Name> {
 pub fn Command.part_for(self, area: Name) -> Command {
   match self {
     :add(_, _) | :close(_, _) | :reopen(_) => self
-    :impose(cause, _, reason) => :impose(cause, [area], reason)
+    :impose(_, _, reason) | :impose_all(_, reason) => :impose(@cause(), [area], reason)
     :lift(cause, _) => :lift(cause, [area])
   }
 }
@@ -58,10 +68,14 @@ pub spec fn has_no_repeats(names: [Name]) -> Bool {
   every i in 0..names.size, j in 0..i { names[i] != names[j] }
 }
 
+pub spec fn Command.is_for_all(self) -> Bool { self is :impose_all(_, _) }
+
+// ALL stands for any name. `State.acts_on` says which areas that comes to.
 pub spec fn Command.names(self, area: Name) -> Bool {
   match self {
     :add(name, _) | :close(name, _) | :reopen(name) => area == name
     :impose(_, names, _) | :lift(_, names) => names.has(area)
+    :impose_all(_, _) => true
   }
 }
 
@@ -70,6 +84,7 @@ pub spec fn Command.closes(self, area: Name, cause: Cause) -> Reason? {
   match self {
     :add(name, reason) | :close(name, reason) if area == name and cause == "general" => reason
     :impose(imposed, names, reason) if names.has(area) and cause == imposed => reason
+    :impose_all(imposed, reason) if cause == imposed => reason
     else => none
   }
 }
@@ -78,6 +93,6 @@ pub spec fn Command.lifts(self, area: Name, cause: Cause) -> Bool {
   match self {
     :reopen(name) => area == name and cause == "general"
     :lift(lifted, names) => names.has(area) and cause == lifted
-    :add(_, _) | :close(_, _) | :impose(_, _, _) => false
+    :add(_, _) | :close(_, _) | :impose(_, _, _) | :impose_all(_, _) => false
   }
 }

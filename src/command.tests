@@ -1,6 +1,8 @@
 // The commands for causes, as an official and a boat see them.
 import tasks
-import server/scenarios { checkpoint, host, kill, power_loss, start, wait, write_bytes }
+import server/scenarios {
+  checkpoint, host, kill, power_loss, set_disk_fault, start, wait, write_bytes,
+}
 import ./scenes {
   enter, news_for, next_second, send, set_up_open_areas, sign_in, sign_in_as_bo, with_server,
 }
@@ -76,6 +78,18 @@ test "a refusal names the first thing that's wrong, changes nothing and keeps th
       ("LIFT algae ,bay", "bad_name"),
       ("LIFT algae {too_many}", "too_many_named"),
       ("LIST covr", "no_such_area covr"),
+      ("IMPOSE oil all", "no_such_area all"),
+      ("IMPOSE general ALL", "bad_cause"),
+      ("IMPOSE general ALL \u{1b}", "bad_cause"),
+      ("IMPOSE Oil ALL", "bad_cause"),
+      ("IMPOSE oil ALL \u{1b}", "bad_reason"),
+      ("IMPOSE oil ALL,bay", "bad_name"),
+      ("IMPOSE general bay,ALL", "bad_name"),
+      ("IMPOSE oil All", "bad_name"),
+      ("ADD ALL", "bad_name"),
+      ("CLOSE ALL", "bad_name"),
+      ("REOPEN ALL", "bad_name"),
+      ("LIST ALL", "bad_name"),
     ]
     for (line, word) in refusals { expect enter(line) == "ERR {word}" }
 
@@ -186,8 +200,12 @@ test "whatever fails, a command takes effect in all of its areas or in none" {
   with_open_areas(() => {
     expect enter("IMPOSE rain bay,cove,spit") == "OK 9"
     _ = news_for("feed")
-    (command, status) = each(("IMPOSE algae", "CLOSED algae; rain"), ("LIFT rain", "OPEN"))
-    (reply, heard) = simulate(() => (enter("{command} spit,bay,cove"), send("feed", "")))
+    (command, status) = each(
+      ("IMPOSE algae spit,bay,cove", "CLOSED algae; rain"),
+      ("LIFT rain spit,bay,cove", "OPEN"),
+      ("IMPOSE algae ALL", "CLOSED algae; rain"),
+    )
+    (reply, heard) = simulate(() => (enter(command), send("feed", "")))
 
     power_loss()
     start([])
@@ -201,5 +219,59 @@ test "whatever fails, a command takes effect in all of its areas or in none" {
 
     expected = if is_saved { status } else { "CLOSED rain" }
     expect after[1..] == ["AREA bay {expected}", "AREA cove {expected}", "AREA spit {expected}"]
+  })
+}
+
+// ## ALL
+
+test "IMPOSE of ALL closes each area that there is, and none that's added later" {
+  with_open_areas(() => {
+    boat = host("boat").start_command("--server server:8090", program: "boat")
+    expect enter("IMPOSE algae bay domoic acid") == "OK 7"
+    expect enter("IMPOSE storm ALL gale") == "OK 10"
+    expect news_for("feed")[1..] == [
+      "UPDATE 8 bay CLOSED algae (domoic acid); storm (gale)",
+      "UPDATE 9 cove CLOSED storm (gale)",
+      "UPDATE 10 spit CLOSED storm (gale)",
+    ]
+
+    expect enter("ADD reef") == "OK 11" and enter("REOPEN reef") == "OK 12"
+    expect boat.stdout().contains("OPEN     reef\n") and enter("LIST reef") == "OK 0"
+  })
+}
+
+test "ALL goes in byte order, and takes in closed areas and one that's named all" {
+  with_server(() => {
+    sign_in("ann")
+    expect enter("IMPOSE oil ALL") == "ERR no_such_area ALL"
+    for name in ["bay2", "bay.2", "bay", "all", "bay-10", "9", "10"] { _ = enter("ADD {name}") }
+    expect enter("IMPOSE oil all") == "OK 8"
+    _ = news_for("feed")
+    expect enter("IMPOSE oil ALL") == "OK 15"
+    names = ["10", "9", "all", "bay", "bay-10", "bay.2", "bay2"]
+    expect news_for("feed")
+      == List.filled_by(7, i => "UPDATE {9 + i} {names[i]} CLOSED general; oil")
+  })
+}
+
+test "IMPOSE of ALL is refused whole if an area has no room for its cause" {
+  with_open_areas(() => {
+    for i in 1..=8 { expect enter("IMPOSE c{i} spit,cove") == "OK {6 + 2 * i}" }
+    expect enter("IMPOSE storm ALL") == "ERR too_many_causes cove" and enter("LIST bay") == "OK 0"
+    expect enter("IMPOSE c8 ALL") == "OK 25"
+  })
+}
+
+test "an area that's added during an IMPOSE of ALL is closed by it if it has the lower number" {
+  with_open_areas(() => {
+    sign_in_as_bo()
+    set_disk_fault(:slow(1s))
+    (added, imposed) = simulate(
+      only: [],
+      () => tasks.all(() => enter("ADD reef"), () => enter("IMPOSE oil ALL", "bo")),
+    )
+
+    expect (added, imposed) == ("OK 7", "OK 11") or (added, imposed) == ("OK 10", "OK 9")
+    expect news_for("later").has("AREA reef CLOSED general; oil") == (added == "OK 7")
   })
 }

@@ -8,7 +8,7 @@ import server/rules
 import server/saved_state { Database }
 import /share/areas { Cause, Name, Reason }
 import ./area { Origin }
-import ./command { Command, Names }
+import ./command { Command, Names, OtherCause }
 import ./listing
 import ./state { Receipt, Refusal, State, database }
 import ./unsaved { Ticket, Unsaved }
@@ -105,7 +105,11 @@ fn parse_request(line: [u8]) -> Request fails Mistake {
     "REOPEN" if rest is none => :enter(:reopen(parse_name(first)))
     "IMPOSE" => {
       (names, reason) = (rest else fail Mistake.bad_command).cut(' ')
-      :enter(:impose(parse_cause(first), parse_names(names), parse_reason(reason else "")))
+      if names == "ALL" {
+        :enter(:impose_all(parse_other_cause(first), parse_reason(reason else "")))
+      } else {
+        :enter(:impose(parse_cause(first), parse_names(names), parse_reason(reason else "")))
+      }
     }
     "LIFT" if rest is some(names) and not names.has(' ') => {
       :enter(:lift(parse_cause(first), parse_names(names)))
@@ -123,12 +127,18 @@ fn parse_names(text: Str) -> Names fails Mistake {
 
 fn parse_cause(text: Str) -> Cause fails Mistake { Cause.of(text) else fail Mistake.bad_cause }
 
+fn parse_other_cause(text: Str) -> OtherCause fails Mistake {
+  OtherCause.of(parse_cause(text)) else fail Mistake.bad_cause
+}
+
 fn parse_reason(text: Str) -> Reason fails Mistake {
   Reason.of(text.trim()) else fail Mistake.bad_reason
 }
 
 // However a save ends, even by a panic, a closure that wasn't saved or refused counts as failed.
-unique type Attempt { ticket: Ticket } cleanup Unsaved.give_up(ticket)
+unique type Attempt { ticket: Ticket } cleanup give_up(ticket)
+
+fn give_up(ticket: Ticket) { Unsaved.give_up(ticket, database.state()) }
 
 // Returns the reply.
 fn save(command: Command, official: Str) -> Text {
@@ -190,7 +200,8 @@ fn confirmation(command: Command, receipt: Receipt) -> Text {
 fn refusal_reply(command: Command, refusal: Refusal) -> Text {
   match command {
     :add(_, _) | :close(_, _) | :reopen(_) => "ERR {refusal.fault.name}"
-    :impose(_, _, _) | :lift(_, _) => "ERR {refusal.fault.name} {refusal.area}"
+    :impose(_, _, _) | :lift(_, _) | :impose_all(_, _) =>
+      "ERR {refusal.fault.name} {refusal.area else "ALL"}"
   }
 }
 

@@ -101,6 +101,10 @@ pub fn run_desk(commands: [(Command, Origin)]) -> (State, List<Command>) {
 
   var server = State.new(), accepted = List<Command>()
   for (command, origin) in commands {
+    invariant every area: Name {
+      if was_added(accepted, accepted.size, area) { server.status(area) is not none }
+    }
+
     invariant every area: Name, cause: Cause {
       if stands_after(accepted, area, cause) { server.closure(area, cause) is not none }
     }
@@ -116,8 +120,14 @@ pub fn run_desk(commands: [(Command, Origin)]) -> (State, List<Command>) {
 pub spec fn stands_after(commands: [Command], area: Name, cause: Cause) -> Bool {
   any closed, command in commands {
     command.closes(area, cause) is not none
+      and (not command.is_for_all() or was_added(commands, closed, area))
       and every later in closed + 1..commands.size { not commands[later].lifts(area, cause) }
   }
+}
+
+// One of the first `count` commands added it.
+spec fn was_added(commands: [Command], count: Int, area: Name) -> Bool {
+  any at, command in commands { at < count and command is :add(name, _) and name == area }
 }
 
 // A heartbeat counts every notice that was saved before its time.

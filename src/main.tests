@@ -212,10 +212,36 @@ test "a hung IMPOSE stops the heartbeats if any of its areas is open, and a hung
     (command, stops) = each(
       ("IMPOSE rain drayton,samish", true),
       ("IMPOSE rain drayton", false),
+      ("IMPOSE rain ALL", true),
       ("LIFT general drayton", false),
     )
     expect send("ann", "{command}\n", 3s) == ""
     expect hears_heartbeats() == not stops
+  })
+}
+
+test "an IMPOSE of ALL that failed is unsaved in each area, but not in one that's added later" {
+  with_server(() => {
+    set_up_areas()
+    set_disk_fault(:full)
+    expect enter("IMPOSE storm ALL") == "ERR not_saved" and not hears_heartbeats()
+    set_disk_fault(:ok)
+    expect enter("ADD reef") == "OK 4" and enter("REOPEN reef") == "OK 5"
+    expect enter("LIST").lines()[2..] == ["UNSAVED drayton storm", "UNSAVED samish storm"]
+    expect enter("IMPOSE storm samish") == "OK 6" and hears_heartbeats()
+    expect enter("IMPOSE storm ALL") == "OK 9" and not enter("LIST").contains("UNSAVED")
+  })
+}
+
+test "a hung IMPOSE of ALL stops the heartbeats for an area that was saved just ahead of it" {
+  with_server(() => {
+    for name in ["ann", "bo", "cy"] { sign_in(name) }
+    expect enter("ADD drayton") == "OK 1"
+    set_disk_fault(:slow(1s))
+    expect send("ann", "ADD reef\n", 100ms) == "" and send("bo", "REOPEN reef\n", 100ms) == ""
+    set_disk_fault(:slow(2m))
+    expect send("cy", "IMPOSE storm ALL\n", 5s) == ""
+    expect news_for("listener").has("AREA reef OPEN") and not hears_heartbeats()
   })
 }
 

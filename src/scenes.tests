@@ -60,10 +60,10 @@ pub fn set_up_areas() {
   expect enter("REOPEN samish") == "OK 3"
 }
 
-// Has ann add and reopen bay, cove and spit, which takes six notices.
+// Has ann add and reopen spit, bay and cove, which takes six notices.
 pub fn set_up_open_areas() {
   sign_in("ann")
-  for i, area in ["bay", "cove", "spit"] {
+  for i, area in ["spit", "bay", "cove"] {
     expect enter("ADD {area}") == "OK {2 * i + 1}" and enter("REOPEN {area}") == "OK {2 * i + 2}"
   }
 }

@@ -5,7 +5,7 @@ import /share/areas { Cause, Name, Notice, Number, Status, max_areas }
 import /share/history { is_from, is_snapshot_of, status_after }
 import /share/wire { Message, Snapshot }
 import ./area { Area, Closure, Origin }
-import ./command { Command }
+import ./command { Command, has_no_repeats }
 
 // A boat that falls further behind than this has to start again from a snapshot. It leaves room
 // for a notice about every area at once, and is as many as fit in the memory that a boat is
@@ -74,8 +74,8 @@ pub type Fault =
   | no_such_closure
   | other_causes
 
-// The first area that's at fault.
-pub data Refusal { area: Name, fault: Fault }
+// The first area that's at fault, or none if ALL came to no areas.
+pub data Refusal { area: Name?, fault: Fault }
 
 // A command's notices, and the number of the last.
 pub data Receipt { notices: List<Notice>, last: Number }
@@ -88,15 +88,18 @@ pub fn Receipt.areas(self) -> List<Name> {
 
 // Carries out an official's command, in all of its areas or in none.
 pub fn State.enter(edit self, command: Command, origin: Origin) -> Receipt fails Refusal {
-  // It's refused only if an area is at fault, which one that exists never is for a CLOSE. A refusal
-  // changes nothing.
-  claim succeeds == every area in command.areas() { (old self).allows(command, area) }
+  spec acted_on = (old self).areas_for(command)
+
+  // It's refused only if it has no areas or one is at fault, which one that exists never is for a
+  // CLOSE. A refusal changes nothing.
+  claim succeeds
+    == (acted_on.size > 0 and every area in acted_on { (old self).allows(command, area) })
   claim if command is :close(area, _) { succeeds == (old @areas).has(area) }
   claim if fails { identical(self, old self) }
 
-  // It closes or lifts its cause in each area that it names, and leaves all else alone.
+  // It closes or lifts its cause in each area that it acts on, and leaves all else alone.
   claim every area: Name {
-    if succeeds and command.names(area) {
+    if succeeds and (old self).acts_on(command, area) {
       @has_carried_out(command, area, origin, old self)
     } else {
       identical(@areas.row(area), (old @areas).row(area))
@@ -118,8 +121,8 @@ pub fn State.enter(edit self, command: Command, origin: Origin) -> Receipt fails
   }
 
   claim if succeeds {
-    result.notices.size == command.areas().size and every i, notice in result.notices {
-      notice.area == command.areas()[i]
+    result.notices.size == acted_on.size and every i, notice in result.notices {
+      notice.area == acted_on[i]
         and @status(notice.area) == notice.status
         and @notices.row(old @latest + 1 + i) == notice
     }
@@ -128,7 +131,8 @@ pub fn State.enter(edit self, command: Command, origin: Origin) -> Receipt fails
   claim @keeps_notices_of(old self)
 
   // A closure's notices all say so.
-  claim if succeeds and command is :add(_, _) | :close(_, _) | :impose(_, _, _) {
+  claim if succeeds
+      and command is :add(_, _) | :close(_, _) | :impose(_, _, _) | :impose_all(_, _) {
     every notice in result.notices { notice.status is :closed(_) }
   }
 
@@ -137,7 +141,8 @@ pub fn State.enter(edit self, command: Command, origin: Origin) -> Receipt fails
     @is_next_after(old self) and @adds_to(old self, result.notices)
   }
 
-  names = command.areas()
+  names = @areas_for(command)
+  if names.is_empty() { fail Refusal { area: none, fault: :no_such_area } }
   for area in names {
     if @fault_in(area, command) is some(fault) { fail Refusal { area, fault } }
   }
@@ -167,6 +172,32 @@ pub fn State.enter(edit self, command: Command, origin: Origin) -> Receipt fails
   Receipt { notices, last: @latest }
 }
 
+pub spec fn State.acts_on(self, command: Command, area: Name) -> Bool {
+  match command {
+    :impose_all(_, _) => @areas.row(area) is not none
+    else => command.names(area)
+  }
+}
+
+// Returns the areas that a command acts on, in the order of its notices.
+fn State.areas_for(self, command: Command) -> List<Name> {
+  claim result.size <= max_areas and has_no_repeats(result)
+  claim every area: Name { result.has(area) == @acts_on(command, area) }
+
+  command.named_areas() else @all_areas()
+}
+
+// The store keeps the table within this size.
+type AllAreas = List<Name> where it.size <= max_areas
+
+// Returns every area's name, in byte order.
+pub fn State.all_areas(self) -> AllAreas {
+  claim every area: Name { result.has(area) == (@status(area) is not none) }
+  claim every i in 0..result.size, j in 0..i { result[j] < result[i] }
+
+  @areas.keys_in(:all)
+}
+
 spec fn State.has_carried_out(
   self,
   command: Command,
@@ -177,7 +208,7 @@ spec fn State.has_carried_out(
   @areas.row(name) is some(area) and is_outcome(area, command, name, origin, before.areas.row(name))
 }
 
-// What a command makes of an area that it names.
+// What a command makes of an area that it acts on.
 spec fn is_outcome(
   area: Area,
   command: Command,
@@ -214,7 +245,7 @@ fn changed_by(command: Command, take area: Area, origin: Origin) -> Area {
   }
 
   match command {
-    :add(_, reason) | :close(_, reason) | :impose(_, _, reason) => {
+    :add(_, reason) | :close(_, reason) | :impose(_, _, reason) | :impose_all(_, reason) => {
       area.impose(command.cause(), reason, origin)
     }
     :reopen(_) | :lift(_, _) => area.lift(command.cause())
@@ -229,7 +260,7 @@ spec fn State.allows(self, command: Command, name: Name) -> Bool {
     :add(_, _) => false
     :close(_, _) => true
     :reopen(_) => every cause, _ in area.closures { cause == "general" }
-    :impose(cause, _, _) => area.has_room_for(cause)
+    :impose(_, _, _) | :impose_all(_, _) => area.has_room_for(command.cause())
     :lift(cause, _) => area.closures.has(cause)
   }
 }
@@ -246,9 +277,10 @@ fn State.fault_in(self, name: Name, command: Command) -> Fault? {
   match command {
     :add(_, _) => :area_exists
     :reopen(_) if area.has_other_causes() => :other_causes
-    :impose(cause, _, _) if not area.has_room_for(cause) => :too_many_causes
+    :impose(_, _, _) | :impose_all(_, _) if not area.has_room_for(command.cause()) =>
+      :too_many_causes
     :lift(cause, _) if not area.closures.has(cause) => :no_such_closure
-    :close(_, _) | :reopen(_) | :impose(_, _, _) | :lift(_, _) => none
+    :close(_, _) | :reopen(_) | :impose(_, _, _) | :lift(_, _) | :impose_all(_, _) => none
   }
 }
 

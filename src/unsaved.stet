@@ -24,7 +24,19 @@ pub shared port Unsaved = Closures {
 // Commands get these in the order in which they're entered.
 pub type Ticket = Int
 
-data Closure { areas: List<Name>, cause: Cause, entered_at: MonotonicTime }
+// A closure of ALL has no names. The areas ahead of it may still be being saved, so it's taken to
+// be for whichever the server has until its own save ends.
+data Closure { names: List<Name>?, cause: Cause, entered_at: MonotonicTime }
+
+spec fn Closure.covers(self, area: Name, state: State) -> Bool {
+  if @names is some(names) { names.has(area) } else { state.status(area) is not none }
+}
+
+fn Closure.areas(self, state: State) -> List<Name> {
+  claim every area: Name { result.has(area) == @covers(area, state) }
+
+  @names else state.all_areas()
+}
 
 pub type Closures {
   next_ticket: Ticket = 0,
@@ -39,22 +51,31 @@ pub fn new() -> Closures { Closures {} }
 pub fn Closures.begin(edit self, command: Command, now: MonotonicTime) -> Ticket {
   claim result == old @next_ticket and @next_ticket > result
   claim if command is :close(area, _) {
-    @saving.get(result) == Closure { areas: [area], cause: "general", entered_at: now }
+    @saving.get(result) == Closure { names: [area], cause: "general", entered_at: now }
   }
 
   claim if command is :impose(cause, names, _) {
     @saving.get(result) is some(it)
       and it.cause == cause
       and it.entered_at == now
-      and every area: Name { it.areas.has(area) == names.has(area) }
+      and it.names is some(noted)
+      and every area: Name { noted.has(area) == names.has(area) }
+  }
+
+  claim if command is :impose_all(cause, _) {
+    @saving.get(result) == Closure { names: none, cause, entered_at: now }
   }
 
   claim @keeps_others(old self, result) and identical(@failed, old @failed)
 
   ticket = @next_ticket
   @next_ticket += 1
-  if command is :close(_, _) | :impose(_, _, _) {
-    @saving[ticket] = Closure { areas: command.areas(), cause: command.cause(), entered_at: now }
+  if command is :close(_, _) | :impose(_, _, _) | :impose_all(_, _) {
+    @saving[ticket] = Closure {
+      names: command.named_areas(),
+      cause: command.cause(),
+      entered_at: now,
+    }
   }
 
   ticket
@@ -91,11 +112,11 @@ pub fn Closures.note_refused(edit self, ticket: Ticket) {
 }
 
 // This does nothing if the command was saved or refused.
-pub fn Closures.give_up(edit self, ticket: Ticket) {
+pub fn Closures.give_up(edit self, ticket: Ticket, state: State) {
   claim not @saving.has(ticket) and @keeps_others(old self, ticket)
   claim every area: Name, cause: Cause {
     @failed.get((area, cause))
-      == if (old @saving).get(ticket) is some(it) and it.areas.has(area) and it.cause == cause {
+      == if (old @saving).get(ticket) is some(it) and it.covers(area, state) and it.cause == cause {
         some(@next_ticket)
       } else {
         (old @failed).get((area, cause))
@@ -103,10 +124,11 @@ pub fn Closures.give_up(edit self, ticket: Ticket) {
   }
 
   closure = @saving.swap_remove(ticket) else return
-  for at, area in closure.areas {
+  areas = closure.areas(state)
+  for at, area in areas {
     invariant every other: Name, cause: Cause {
       @failed.get((other, cause))
-        == if closure.areas[..at].has(other) and closure.cause == cause {
+        == if areas[..at].has(other) and closure.cause == cause {
           some(@next_ticket)
         } else {
           (old @failed).get((other, cause))
@@ -122,12 +144,14 @@ pub fn Closures.any_overdue(self, state: State, now: MonotonicTime) -> Bool {
   claim result
     == ((any key, _ in @failed { state.status(key.0) is some(:open) })
       or any _, closure in @saving {
-        now - closure.entered_at > 2s
-          and any area in closure.areas { state.status(area) is some(:open) }
+        now - closure.entered_at > 2s and any area: Name {
+          closure.covers(area, state) and state.status(area) is some(:open)
+        }
       })
 
   @failed.any((key, _) => state.is_open(key.0)) or @saving.any((_, closure) => {
-    now - closure.entered_at > longest_normal_save and closure.areas.any(it => state.is_open(it))
+    now - closure.entered_at > longest_normal_save
+      and closure.areas(state).any(it => state.is_open(it))
   })
 }
 
