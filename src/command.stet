@@ -15,6 +15,7 @@ pub type Command =
   | impose(Cause, Names, Reason)
   | lift(Cause, Names)
   | impose_all(OtherCause, Reason)
+  | lift_all(OtherCause)
 
 pub fn Command.cause(self) -> Cause {
   claim every area: Name, cause: Cause {
@@ -24,7 +25,7 @@ pub fn Command.cause(self) -> Cause {
   match self {
     :add(_, _) | :close(_, _) | :reopen(_) => general
     :impose(cause, _, _) | :lift(cause, _) => cause
-    :impose_all(cause, _) => cause
+    :impose_all(cause, _) | :lift_all(cause) => cause
   }
 }
 
@@ -40,7 +41,7 @@ pub fn Command.named_areas(self) -> List<Name>? {
   match self {
     :add(area, _) | :close(area, _) | :reopen(area) => [area]
     :impose(_, names, _) | :lift(_, names) => without_repeats(names)
-    :impose_all(_, _) => none
+    :impose_all(_, _) | :lift_all(_) => none
   }
 }
 
@@ -58,7 +59,7 @@ pub fn Command.part_for(self, area: Name) -> Command {
   match self {
     :add(_, _) | :close(_, _) | :reopen(_) => self
     :impose(_, _, reason) | :impose_all(_, reason) => :impose(@cause(), [area], reason)
-    :lift(cause, _) => :lift(cause, [area])
+    :lift(_, _) | :lift_all(_) => :lift(@cause(), [area])
   }
 }
 
@@ -68,14 +69,14 @@ pub spec fn has_no_repeats(names: [Name]) -> Bool {
   every i in 0..names.size, j in 0..i { names[i] != names[j] }
 }
 
-pub spec fn Command.is_for_all(self) -> Bool { self is :impose_all(_, _) }
+pub spec fn Command.is_for_all(self) -> Bool { self is :impose_all(_, _) | :lift_all(_) }
 
 // ALL stands for any name. `State.acts_on` says which areas that comes to.
 pub spec fn Command.names(self, area: Name) -> Bool {
   match self {
     :add(name, _) | :close(name, _) | :reopen(name) => area == name
     :impose(_, names, _) | :lift(_, names) => names.has(area)
-    :impose_all(_, _) => true
+    :impose_all(_, _) | :lift_all(_) => true
   }
 }
 
@@ -93,6 +94,7 @@ pub spec fn Command.lifts(self, area: Name, cause: Cause) -> Bool {
   match self {
     :reopen(name) => area == name and cause == "general"
     :lift(lifted, names) => names.has(area) and cause == lifted
+    :lift_all(lifted) => cause == lifted
     :add(_, _) | :close(_, _) | :impose(_, _, _) | :impose_all(_, _) => false
   }
 }

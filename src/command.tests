@@ -86,6 +86,10 @@ test "a refusal names the first thing that's wrong, changes nothing and keeps th
       ("IMPOSE oil ALL,bay", "bad_name"),
       ("IMPOSE general bay,ALL", "bad_name"),
       ("IMPOSE oil All", "bad_name"),
+      ("LIFT storm ALL", "no_such_closure ALL"),
+      ("LIFT general ALL", "bad_cause"),
+      ("LIFT algae all", "no_such_area all"),
+      ("LIFT algae ALL,bay", "bad_name"),
       ("ADD ALL", "bad_name"),
       ("CLOSE ALL", "bad_name"),
       ("REOPEN ALL", "bad_name"),
@@ -102,7 +106,15 @@ test "a refusal names the first thing that's wrong, changes nothing and keeps th
 test "a line with missing or extra parts ends the connection, as does a long CLOSE" {
   with_open_areas(() => {
     long_close = "CLOSE bay {"x".repeat(1_015)}"
-    line = each("IMPOSE", "IMPOSE Oil", "IMPOSE oil ", "LIFT oil", "LIFT Oil bay x", long_close)
+    line = each(
+      "IMPOSE",
+      "IMPOSE Oil",
+      "IMPOSE oil ",
+      "LIFT oil",
+      "LIFT Oil bay x",
+      "LIFT oil ALL x",
+      long_close,
+    )
     reply = write_bytes("ann", "{line}\nCLOSE bay\n", 1s)
     expect reply.bytes() == "ERR bad_command\n" and reply.is_closed()
     expect news_for("feed") == []
@@ -204,6 +216,7 @@ test "whatever fails, a command takes effect in all of its areas or in none" {
       ("IMPOSE algae spit,bay,cove", "CLOSED algae; rain"),
       ("LIFT rain spit,bay,cove", "OPEN"),
       ("IMPOSE algae ALL", "CLOSED algae; rain"),
+      ("LIFT rain ALL", "OPEN"),
     )
     (reply, heard) = simulate(() => (enter(command), send("feed", "")))
 
@@ -244,6 +257,7 @@ test "ALL goes in byte order, and takes in closed areas and one that's named all
   with_server(() => {
     sign_in("ann")
     expect enter("IMPOSE oil ALL") == "ERR no_such_area ALL"
+    expect enter("LIFT oil ALL") == "ERR no_such_closure ALL"
     for name in ["bay2", "bay.2", "bay", "all", "bay-10", "9", "10"] { _ = enter("ADD {name}") }
     expect enter("IMPOSE oil all") == "OK 8"
     _ = news_for("feed")
@@ -251,6 +265,43 @@ test "ALL goes in byte order, and takes in closed areas and one that's named all
     names = ["10", "9", "all", "bay", "bay-10", "bay.2", "bay2"]
     expect news_for("feed")
       == List.filled_by(7, i => "UPDATE {9 + i} {names[i]} CLOSED general; oil")
+    expect enter("LIFT oil ALL") == "OK 22 STILL_CLOSED {names.join(",")}"
+  })
+}
+
+test "LIFT of ALL removes only its own cause, and passes over the areas without it" {
+  with_open_areas(() => {
+    expect enter("IMPOSE storm spit,bay") == "OK 8" and enter("IMPOSE algae bay,cove") == "OK 10"
+    _ = news_for("feed")
+    expect enter("LIFT storm ALL") == "OK 12 STILL_CLOSED bay"
+    expect news_for("feed") == ["UPDATE 11 bay CLOSED algae", "UPDATE 12 spit OPEN"]
+    expect enter("LIFT storm ALL") == "ERR no_such_closure ALL"
+    expect enter("LIFT algae ALL") == "OK 14"
+  })
+}
+
+test "officials who impose and lift ALL at once each act on the areas as the last one left them" {
+  with_open_areas(() => {
+    for official in ["bo", "cy"] { sign_in(official) }
+    expect enter("IMPOSE rain cove") == "OK 7"
+    (imposed, lifted, other) = simulate(
+      only: [],
+      () => tasks.all(
+        () => enter("IMPOSE rain ALL"),
+        () => enter("LIFT rain ALL", "bo"),
+        () => enter("CLOSE spit", "cy"),
+      ),
+    )
+
+    after = news_for("later")
+    if after[0] == "SNAPSHOT 14 3" {
+      expect after[1..] == ["AREA bay OPEN", "AREA cove OPEN", "AREA spit CLOSED"]
+      expect lifted == if other == "OK 14" { "OK 13" } else { "OK 14 STILL_CLOSED spit" }
+    } else {
+      expect after[..3] == ["SNAPSHOT 12 3", "AREA bay CLOSED rain", "AREA cove CLOSED rain"]
+      expect after[3] == "AREA spit CLOSED general; rain"
+      expect imposed == if other == "OK 12" { "OK 11" } else { "OK 12" }
+    }
   })
 }
 

@@ -93,6 +93,10 @@ fn parse_request(line: [u8]) -> Request fails Mistake {
     line.trim().starts_with("LIFT " + cause + " ")
   }
 
+  claim if succeeds and result is :enter(:lift_all(cause)) {
+    line.trim() == "LIFT " + cause + " ALL"
+  }
+
   text = line.utf8() else fail Mistake.bad_command
   (verb, arguments) = text.trim().cut(' ')
   if line.size > max_line_size and verb is "ADD" | "CLOSE" | "REOPEN" { fail Mistake.bad_command }
@@ -111,6 +115,7 @@ fn parse_request(line: [u8]) -> Request fails Mistake {
         :enter(:impose(parse_cause(first), parse_names(names), parse_reason(reason else "")))
       }
     }
+    "LIFT" if rest is some("ALL") => :enter(:lift_all(parse_other_cause(first)))
     "LIFT" if rest is some(names) and not names.has(' ') => {
       :enter(:lift(parse_cause(first), parse_names(names)))
     }
@@ -187,10 +192,11 @@ fn save(command: Command, official: Str) -> Text {
 
 fn confirmation(command: Command, receipt: Receipt) -> Text {
   claim result == "OK {receipt.last}"
-    or (command is :lift(_, _) and result.starts_with("OK {receipt.last} STILL_CLOSED "))
+    or (command is :lift(_, _) | :lift_all(_)
+      and result.starts_with("OK {receipt.last} STILL_CLOSED "))
 
   closed = receipt.notices.filter(it => it.status is :closed(_)).map(it => it.area)
-  if command is :lift(_, _) and not closed.is_empty() {
+  if command is :lift(_, _) | :lift_all(_) and not closed.is_empty() {
     "OK {receipt.last} STILL_CLOSED {closed.join(",")}"
   } else {
     "OK {receipt.last}"
@@ -200,7 +206,7 @@ fn confirmation(command: Command, receipt: Receipt) -> Text {
 fn refusal_reply(command: Command, refusal: Refusal) -> Text {
   match command {
     :add(_, _) | :close(_, _) | :reopen(_) => "ERR {refusal.fault.name}"
-    :impose(_, _, _) | :lift(_, _) | :impose_all(_, _) =>
+    :impose(_, _, _) | :lift(_, _) | :impose_all(_, _) | :lift_all(_) =>
       "ERR {refusal.fault.name} {refusal.area else "ALL"}"
   }
 }

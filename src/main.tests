@@ -233,6 +233,18 @@ test "an IMPOSE of ALL that failed is unsaved in each area, but not in one that'
   })
 }
 
+test "LIFT of ALL clears a failed closure only where it lifts that cause" {
+  with_server(() => {
+    set_up_open_areas()
+    expect enter("IMPOSE storm bay") == "OK 7"
+    set_disk_fault(:full)
+    expect enter("IMPOSE storm bay,cove") == "ERR not_saved"
+    set_disk_fault(:ok)
+    expect enter("LIFT storm ALL") == "OK 8"
+    expect enter("LIST") == "OK 1\nUNSAVED cove storm" and not hears_heartbeats()
+  })
+}
+
 test "a hung IMPOSE of ALL stops the heartbeats for an area that was saved just ahead of it" {
   with_server(() => {
     for name in ["ann", "bo", "cy"] { sign_in(name) }

@@ -142,7 +142,11 @@ pub fn State.enter(edit self, command: Command, origin: Origin) -> Receipt fails
   }
 
   names = @areas_for(command)
-  if names.is_empty() { fail Refusal { area: none, fault: :no_such_area } }
+  if names.is_empty() {
+    fault: Fault = if command is :lift_all(_) { :no_such_closure } else { :no_such_area }
+    fail Refusal { area: none, fault }
+  }
+
   for area in names {
     if @fault_in(area, command) is some(fault) { fail Refusal { area, fault } }
   }
@@ -175,6 +179,7 @@ pub fn State.enter(edit self, command: Command, origin: Origin) -> Receipt fails
 pub spec fn State.acts_on(self, command: Command, area: Name) -> Bool {
   match command {
     :impose_all(_, _) => @areas.row(area) is not none
+    :lift_all(cause) => @closure(area, cause) is not none
     else => command.names(area)
   }
 }
@@ -183,6 +188,10 @@ pub spec fn State.acts_on(self, command: Command, area: Name) -> Bool {
 fn State.areas_for(self, command: Command) -> List<Name> {
   claim result.size <= max_areas and has_no_repeats(result)
   claim every area: Name { result.has(area) == @acts_on(command, area) }
+
+  if command is :lift_all(cause) {
+    return @all_areas().filter(area => @is_closed_for(area, cause))
+  }
 
   command.named_areas() else @all_areas()
 }
@@ -248,7 +257,7 @@ fn changed_by(command: Command, take area: Area, origin: Origin) -> Area {
     :add(_, reason) | :close(_, reason) | :impose(_, _, reason) | :impose_all(_, reason) => {
       area.impose(command.cause(), reason, origin)
     }
-    :reopen(_) | :lift(_, _) => area.lift(command.cause())
+    :reopen(_) | :lift(_, _) | :lift_all(_) => area.lift(command.cause())
   }
 
   area
@@ -261,7 +270,7 @@ spec fn State.allows(self, command: Command, name: Name) -> Bool {
     :close(_, _) => true
     :reopen(_) => every cause, _ in area.closures { cause == "general" }
     :impose(_, _, _) | :impose_all(_, _) => area.has_room_for(command.cause())
-    :lift(cause, _) => area.closures.has(cause)
+    :lift(_, _) | :lift_all(_) => area.closures.has(command.cause())
   }
 }
 
@@ -279,8 +288,9 @@ fn State.fault_in(self, name: Name, command: Command) -> Fault? {
     :reopen(_) if area.has_other_causes() => :other_causes
     :impose(_, _, _) | :impose_all(_, _) if not area.has_room_for(command.cause()) =>
       :too_many_causes
-    :lift(cause, _) if not area.closures.has(cause) => :no_such_closure
-    :close(_, _) | :reopen(_) | :impose(_, _, _) | :lift(_, _) | :impose_all(_, _) => none
+    :lift(_, _) | :lift_all(_) if not area.closures.has(command.cause()) => :no_such_closure
+    :close(_, _) | :reopen(_) | :impose(_, _, _) | :lift(_, _) => none
+    :impose_all(_, _) | :lift_all(_) => none
   }
 }
 
@@ -310,6 +320,10 @@ fn State.publish(edit self, name: Name, take area: Area) -> Notice {
 
 pub fn State.is_open(self, area: Name) -> Bool {
   @areas.read(area, it => it.status is :open) else false
+}
+
+fn State.is_closed_for(self, area: Name, cause: Cause) -> Bool {
+  @areas.read(area, it => it.closures.has(cause)) else false
 }
 
 pub fn State.snapshot(self) -> Snapshot {
