@@ -5,7 +5,7 @@ import server/scenarios {
   set_disk_fault, start, wait,
 }
 import ./scenes {
-  enter, news_for, send, set_up_areas, set_up_open_areas, sign_in, token, with_server,
+  enter, news_for, next_second, send, set_up_areas, set_up_open_areas, sign_in, token, with_server,
 }
 
 with scenarios
@@ -513,5 +513,55 @@ test "the tool explains each refusal of those, with its area" {
     }
 
     expect news_for("feed")[0] == "SNAPSHOT 14 3"
+  })
+}
+
+test "the tool imposes and lifts a cause in ALL areas" {
+  with_server(() => {
+    set_up_open_areas()
+    algae_at = next_second()
+    expect enter("IMPOSE algae bay domoic acid") == "OK 7"
+    expect enter("IMPOSE storm ALL gale") == "OK 10"
+    expect enter("ADD reef") == "OK 11" and enter("REOPEN reef") == "OK 12"
+    expect enter("LIFT storm cove") == "OK 13"
+
+    _ = news_for("feed")
+    lifted = official("lift storm ALL")
+    expect lifted.exit_code == 0 and lifted.stdout == "entered as update 15\nstill closed: bay\n"
+    expect news_for("feed") == ["UPDATE 14 bay CLOSED algae (domoic acid)", "UPDATE 15 spit OPEN"]
+
+    oil_at = next_second()
+    imposed = official("impose oil ALL 'tanker aground'")
+    expect imposed.exit_code == 0 and imposed.stdout == "entered as update 19\n"
+    areas: List<Text> = ["bay", "cove", "reef", "spit"]
+    oil = areas.map(area => "CLOSURE {area} oil ann {oil_at} tanker aground").join("\n")
+    expect enter("LIST") == "OK 5\nCLOSURE bay algae ann {algae_at} domoic acid\n{oil}"
+  })
+}
+
+test "the tool mentions ALL in its help, and explains its refusals" {
+  with_server(() => {
+    for verb in ["impose", "lift"] {
+      expect official("--help").stdout.lines().any(it => it.contains(verb) and it.contains("ALL"))
+    }
+
+    not_general = "general keeps new and disused areas closed, so it can't be used with ALL"
+    refusals: List<(Text, Text)> = [
+      ("impose oil ALL", "there are no areas"),
+      ("lift oil ALL", "no area is closed for that cause"),
+      ("impose general ALL", not_general),
+      ("lift general ALL", not_general),
+      ("impose oil all", "there's no area with that name (all)"),
+    ]
+    for (arguments, words) in refusals {
+      refused = official(arguments)
+      expect refused.exit_code == 1 and refused.stdout == ""
+      expect refused.stderr.contains("NOT ENTERED: {words}")
+    }
+
+    for arguments in ["impose oil ALL,bay", "lift oil bay,ALL", "close ALL", "list ALL"] {
+      mistaken = official(arguments)
+      expect mistaken.exit_code == 2 and mistaken.stderr.contains("lower-case letters")
+    }
   })
 }

@@ -18,15 +18,15 @@ Options is cli.Cli { action as "COMMAND" }
 
 // The desk judges how many there may be.
 type Names = Text
-  where it.split(',').all(name => Name.of(name) is not none),
-    "areas have commas between them, and each is 1 to 64 lower-case letters, digits, hyphens and dots"
+  where it == "ALL" or it.split(',').all(name => Name.of(name) is not none),
+    "areas are ALL, or names with commas between them, each of 1 to 64 lower-case letters, digits, hyphens and dots"
 
 type Action =
   | add(area: Name, reason: Reason?)  // add an area, which starts out closed
   | close(area: Name, reason: Reason?)  // close an area, for the cause "general"
   | reopen(area: Name)  // reopen an area that's closed for no other cause
-  | impose(cause: Cause, areas: Names, reason: Reason?)  // close areas (a,b) for a cause
-  | lift(cause: Cause, areas: Names)  // lift that cause, and no other
+  | impose(cause: Cause, areas: Names, reason: Reason?)  // close areas (a,b or ALL) for a cause
+  | lift(cause: Cause, areas: Names)  // lift that cause, and no other, from areas (a,b or ALL)
   | list(area: Name?)  // list the closures that stand
 
 fn Action.line(self) -> Text {
@@ -78,10 +78,13 @@ fn explain(reply: Str, action: Action) -> LogLine? {
     "denied" => "the token was refused"
     "busy" => "the desk is full, so try again"
     "area_exists" => "that area has already been added ({area})"
+    "bad_cause" => "general keeps new and disused areas closed, so it can't be used with ALL"
+    "no_such_area" if area == "ALL" => "there are no areas"
     "no_such_area" => "there's no area with that name ({area})"
     "too_many_areas" => "the server has no room for another area ({area})"
     "too_many_named" => "a command can name at most 100 areas"
     "too_many_causes" => "that area already has 8 causes besides general ({area})"
+    "no_such_closure" if area == "ALL" => "no area is closed for that cause"
     "no_such_closure" => "that area isn't closed for that cause ({area})"
     "other_causes" => "that area is closed for other causes, which have to be lifted ({area})"
     "not_saved" => "the server couldn't save it, so see its log and try again"
