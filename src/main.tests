@@ -340,6 +340,8 @@ type Action =
   | reopen(Area)
   | impose(Cause, Areas)
   | lift(Cause, Areas)
+  | impose_all(Cause)
+  | lift_all(Cause)
   | reconnect
   | restart
   | fill_disk
@@ -378,7 +380,19 @@ fn Model.enter(edit self, verb: Str, cause: Cause, areas: [Area]) {
   names = areas.map(area => area.name).join(",")
   reply =
     enter(if verb is "IMPOSE" | "LIFT" { "{verb} {cause.name} {names}" } else { "{verb} {names}" })
-  is_valid = areas.all(area => @allows(verb, cause, area))
+  @follow(reply, verb, cause, areas, is_valid: areas.all(area => @allows(verb, cause, area)))
+}
+
+fn Model.enter_for_all(edit self, verb: Str, cause: Cause) {
+  areas = Area.all.filter(area => {
+    if verb == "IMPOSE" { @added.has(area) } else { @closures.has((area, cause)) }
+  })
+
+  is_valid = cause is not :general and not areas.is_empty()
+  @follow(enter("{verb} {cause.name} ALL"), verb, cause, areas, is_valid)
+}
+
+fn Model.follow(edit self, reply: Str, verb: Str, cause: Cause, areas: [Area], is_valid: Bool) {
   expect reply.starts_with("OK") == (is_valid and not @is_disk_full)
   for area in areas {
     key = (area, cause)
@@ -412,6 +426,8 @@ test "a boat's board and LIST agree with a plain model" (actions: Actions) {
         :reopen(area) => model.enter("REOPEN", :general, [area])
         :impose(cause, areas) => model.enter("IMPOSE", cause, areas)
         :lift(cause, areas) => model.enter("LIFT", cause, areas)
+        :impose_all(cause) => model.enter_for_all("IMPOSE", cause)
+        :lift_all(cause) => model.enter_for_all("LIFT", cause)
         :reconnect => host("boat").pause(25s)
         :restart => {
           power_loss()
