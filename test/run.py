@@ -146,6 +146,51 @@ async def run_with_the_most_causes():
     assert await server.wait() == 0
 
 
+async def read_updates(reader, count):
+    updates = []
+    while len(updates) < count:
+        line = (await reader.readline()).decode()
+        assert line, "a boat was disconnected"
+        if line.startswith("UPDATE"):
+            updates.append(line)
+    return updates
+
+
+async def run_with_all_areas():
+    folder = tempfile.mkdtemp(dir=".")
+    server = await start_server(cwd=folder)
+    await enter_together([f"ADD {area} {REASON}" for area in AREAS], 1)
+    causes = [str(i) * 20 for i in range(8)]
+    replies = await enter([f"IMPOSE {cause} ALL {REASON}" for cause in causes[:7]])
+    assert replies == [f"OK {number}" for number in range(4000, 16001, 2000)]
+
+    # The boats get every update on the connections that they have, though another command follows.
+    boats = await asyncio.gather(*(connect_boat(16000) for _ in range(50)))
+    started = time.monotonic()
+    replies = await enter([f"IMPOSE {causes[7]} ALL {REASON}", f"CLOSE {AREAS[0]}"])
+    assert replies == ["OK 18000", "OK 18001"]
+    print(f"every area was given its ninth closure in {time.monotonic() - started:.3f} s")
+    status = f"CLOSED {'; '.join(causes)}; general"
+    expected = [f"UPDATE {16001 + i} {area} {status}\n" for i, area in enumerate(AREAS + AREAS[:1])]
+    for reader, _ in boats:
+        assert await read_updates(reader, 2001) == expected
+
+    server.kill()
+    await server.wait()
+    server = await start_server(cwd=folder)
+    client = await launch(f"{os.environ['BIN']}/boat", "--server", f"127.0.0.1:{FEED}", AREAS[-1])
+    await wait_for_line(client.stdout, "-- current, at update 18001")
+    lifted = await run_tool("lift", causes[0], "ALL")
+    assert lifted == ["entered as update 20001", f"still closed: {','.join(AREAS)}"]
+    boards = await client.stdout.readuntil(b"-- current, at update 20001")
+    assert b"NOT CURRENT" not in boards
+    assert f"CLOSED   {AREAS[-1]}: {'; '.join(causes[1:])}; general\n".encode() in boards
+
+    for process in [client, server]:
+        process.terminate()
+        assert await process.wait() == 0
+
+
 def allow_few_files():
     resource.setrlimit(resource.RLIMIT_NOFILE, (512, 512))
 
@@ -183,6 +228,7 @@ async def run():
     try:
         await asyncio.wait_for(run_at_full_size(), 240)
         await asyncio.wait_for(run_with_the_most_causes(), 120)
+        await asyncio.wait_for(run_with_all_areas(), 120)
         await asyncio.wait_for(run_with_a_full_feed(), 60)
     finally:
         for process in processes:
