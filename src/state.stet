@@ -115,6 +115,21 @@ pub fn State.enter(edit self, command: Command, origin: Origin) -> Receipt fails
 
   claim if succeeds and command is :reopen(area) { @status(area) is some(:open) }
 
+  // Closing ALL leaves no area out. Lifting ALL leaves its cause nowhere, and every other as it
+  // was.
+  claim every area: Name, cause: Cause {
+    if succeeds and command is :impose_all(imposed, _) and cause == imposed {
+      (@closure(area, cause) is not none) == (old @areas).has(area)
+        and @status(area) is not some(:open)
+    }
+  }
+
+  claim every area: Name, cause: Cause {
+    if succeeds and command is :lift_all(lifted) {
+      @closure(area, cause) == if cause == lifted { none } else { (old self).closure(area, cause) }
+    }
+  }
+
   // Each area has a notice with the next number, and no earlier notice is rewritten.
   claim if succeeds {
     result.last == @latest and @latest == old @latest + result.notices.size
@@ -188,6 +203,9 @@ pub spec fn State.acts_on(self, command: Command, area: Name) -> Bool {
 fn State.areas_for(self, command: Command) -> List<Name> {
   claim result.size <= max_areas and has_no_repeats(result)
   claim every area: Name { result.has(area) == @acts_on(command, area) }
+  claim if command.is_for_all() {
+    every i in 0..result.size, j in 0..i { result[j] < result[i] }
+  }
 
   if command is :lift_all(cause) {
     return @all_areas().filter(area => @is_closed_for(area, cause))
