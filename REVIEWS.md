@@ -13,11 +13,11 @@ These ran against the built server, boat and tool.
   Every notice was logged, and a log that nobody read held up nothing.
 - A frozen server, and a link of 1,500 bytes a second during an ALL. OPEN was gone within 20 seconds,
   and the boat recovered.
-- Failed writes, `kill -9`, a second server through a link, each data file cut short, damaged or removed,
-  the folder replaced while in use, and data from the server that kept 1,000 notices.
+- Failed and hung writes, `kill -9`, a second server through a link, each data file cut short, damaged or
+  removed, the folder replaced while in use, and data from the server that kept 1,000 notices.
 
 ### For the owner to decide
-Each of these was seen. The most harmful come first.
+Each of these was seen.
 1. **Should the tool say which areas it closed?** `official impose storm bay cove`, with a space for the
    comma, prints `entered as update 5` and exits with 0. It closes bay with the reason "cove", and cove
    stays OPEN. That follows the usage, but nothing shows the official the slip.
@@ -33,6 +33,9 @@ Each of these was seen. The most harmful come first.
    with bay OPEN, and only its log told of the cut. After a clean stop, it refuses the same cut.
 6. **May one machine take the whole feed?** With 512 files allowed, 500 idle connections kept a new boat
    at UNKNOWN for all of the 70 seconds tried. The desk still worked. README.md says so.
+7. **Should any hung save stop the heartbeats?** With the disk hung, `ADD reef` and then `CLOSE bay` were
+   sent on one connection. bay was still OPEN 32 seconds later. `CLOSE bay` alone made it UNKNOWN within
+   20. README.md says so, and the tool isn't affected, since it connects for each command.
 
 Two more gaps that README.md names could hurt a crew, and weren't tried: a forged feed, and a boat that's
 frozen or killed outright, which leaves its last board.
