@@ -1,6 +1,9 @@
 #!/usr/bin/env python3
 """Makes the built boat's writes fail, which a scene can't do."""
+import contextlib
+import re
 import resource
+import select
 import time
 from pathlib import Path
 from subprocess import PIPE
@@ -40,6 +43,64 @@ def draws_again_after_failed_writes():
         assert signs == ["CLOSED", "UNKNOWN", "CLOSED", "UNKNOWN", "--"]
 
 
-for test in [draws_again_after_failed_writes]:
+def recovers_wherever_writes_stop():
+    """Each boat's file fills up after a different number of bytes, from none to a whole board."""
+    with contextlib.ExitStack() as stack:
+        boats = {}
+        for room in range(110):
+            path = Path(f"boards-{room}")
+            with path.open("a" if room % 2 else "w") as file:
+                boats[path] = stack.enter_context(running(BOAT, stdout=file, stderr=PIPE, text=True))
+        assert becomes_true(30, lambda: all(last_board(path) == ALL_OPEN for path in boats))
+
+        # The second time, they also get a little more room, and run out again.
+        for number, extras in [(8, [0]), (10, [0, 5])]:
+            sizes = {path: path.stat().st_size for path in boats}
+            for extra in extras:
+                for room, (path, boat) in enumerate(boats.items()):
+                    limit_file_size(boat, sizes[path] + room + extra)
+                if extra == 0:
+                    assert enter("IMPOSE algae bay 貝毒 found") == f"OK {number - 1}"
+                for room, path in enumerate(boats):
+                    assert becomes_true(10, lambda: path.stat().st_size == sizes[path] + room + extra)
+
+            for boat in boats.values():
+                assert select.select([boat.stderr], [], [], 10)[0], "it didn't say that it can't draw"
+                assert boat.stderr.readline() == f"{CANT_DRAW}\n"
+            assert enter("IMPOSE algae bay") == f"OK {number}"
+            for boat in boats.values():
+                limit_file_size(boat, resource.RLIM_INFINITY)
+
+            current = ["CLOSED   bay: algae", *ALL_OPEN[1:3], f"-- current, at update {number} --"]
+            earlier = ["CLOSED   bay: algae (貝毒 found)", f"-- current, at update {number - 1} --"]
+            for path in boats:
+                assert becomes_true(2, lambda: last_board(path) == current), path.read_bytes()
+                for line in path.read_bytes()[sizes[path] :].decode().splitlines():
+                    assert re.sub(r"  \S{19}Z$", "", line) in ["", *current, *earlier], line
+
+        for boat in boats.values():
+            boat.kill()
+            assert boat.stderr.read() == ""
+
+
+def starts_afresh_in_a_file_that_was_emptied():
+    path = Path("emptied")
+    with path.open("a") as file, running(BOAT, stdout=file, stderr=file) as boat:
+        assert becomes_true(10, lambda: last_board(path) == ALL_OPEN)
+        limit_file_size(boat, path.stat().st_size + 3)
+        assert enter("CLOSE bay") == "OK 7"
+        assert becomes_true(10, lambda: path.read_text().endswith("CLO"))
+        time.sleep(0.5)
+        path.write_text("")
+        current = ["CLOSED   bay", *ALL_OPEN[1:3], "-- current, at update 7 --"]
+        assert becomes_true(2, lambda: last_board(path) == current)
+        assert path.read_text().startswith("CLOSED   bay\n")
+
+
+for test in [
+    draws_again_after_failed_writes,
+    recovers_wherever_writes_stop,
+    starts_afresh_in_a_file_that_was_emptied,
+]:
     with fresh_server():
         test()

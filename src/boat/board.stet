@@ -51,6 +51,9 @@ pub fn Board.show(edit self, view: View, now: Millis) {
       }
   }
 
+  // A board doesn't count as shown unless the system says that all of it was written.
+  claim @shown == old @shown or @shown == "" or last Stdout.write_unbuffered returned :done
+
   page = @page(view, now)
   text = render(view, page.areas, now)
   if text == @shown and not @is_terminal { return }
