@@ -18,6 +18,7 @@
 8. An area never opens while a confirmed closure on it hasn't been lifted for its own cause.
 9. A command for several areas takes effect in all of them or in none, even in a power cut.
 10. `LIFT cause ALL` removes no other cause.
+11. A running boat that can write shows what it knows now, whatever happened to earlier writes.
 
 ## Other rules
 - An area has to be added before it can be closed, so a misspelled closure is refused.
@@ -67,3 +68,7 @@
   when the client ends. After a client is killed outright, `reset` brings the usual screen back.
 - A signal ends the client, even Ctrl-Z, and leaves nothing shown as open. One that's killed outright
   or frozen, as by Ctrl-S, can't redraw, so on a terminal the board's time ticks each second.
+- The client says `CAN'T DRAW` once for each run of failed writes, and tries again each second. In a
+  file, it first finishes any line that was cut short, and adds a blank line. It reads the size of
+  /dev/stdout to find the cut.
+- The client exits with 1 if its reader has gone, or its last board can't be written within 1.5 seconds.

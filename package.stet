@@ -7,6 +7,7 @@ limits src/main.stet
 
 limits src/boat/main.stet
   may connect to $--server
+  may read /dev/stdout
 
 limits src/official/main.stet
   may connect to 127.0.0.1:$--desk

@@ -2,6 +2,7 @@
 import unix
 import /share/areas { Name, has_no_line_break }
 import /share/wire { Millis }
+import ./output { Output }
 import ./pages { Page, Screen }
 import ./view { Sign, View }
 
@@ -12,24 +13,29 @@ const max_heading_size = 66  // This includes the time.
 
 pub type Board {
   chosen: List<Name>,  // If this is empty, the board shows every area.
-  is_terminal: Bool,
+  output: Output,
   started: MonotonicTime,
-  shown: Text = "",
+  shown: Text = "",         // This is empty if there's no telling what the crew sees.
+  is_behind: Bool = false,  // The latest board hasn't been written.
+  is_on_alternate_screen: Bool = false,
   problem: LogLine? = none,  // This is logged again after each redraw that wipes it.
 }
 
 pub fn Board.new(take chosen: List<Name>) -> Board {
-  Board { chosen, is_terminal: Terminal.is_terminal(:output), started: Clock.monotonic() }
+  Board { chosen, output: Output.new(), started: Clock.monotonic() }
 }
 
 // A terminal's normal screen keeps what scrolls off it, where an old board would go on saying OPEN.
 // So boards are drawn on its alternate screen, which keeps nothing.
-pub fn Board.put_up(self) {
-  if @is_terminal { Stdout.write(to_alternate_screen) }
+fn Board.start(self) -> Text {
+  if not @output.is_terminal { return "" }
+  if @is_on_alternate_screen { clear_terminal } else { to_alternate_screen + clear_terminal }
 }
 
-pub fn Board.take_down(self) {
-  if @is_terminal { Stdout.write(to_normal_screen) }
+// Returns false if the crew may be left with a board that has something open.
+pub fn Board.take_down(edit self) -> Bool {
+  if @output.is_terminal { return @output.write(to_normal_screen) is :written }
+  not @is_behind
 }
 
 // A pipe gets a new board at each change. A terminal's is redrawn every time, so that its clock
@@ -37,30 +43,39 @@ pub fn Board.take_down(self) {
 pub fn Board.show(edit self, view: View, now: Millis) {
   // It prints this view's board and the time, unless that's the board that it printed last.
   claim @chosen == old @chosen
-  claim last Board.page returned page and @shown == render(view, page.areas, now)
-  claim if not old @is_terminal { @shown == render(view, listed(view, @chosen), now) }
-  claim Console.print called or @shown == old @shown
-  claim before Console.print(printed) {
+  claim last Board.page returned page
+    and (Output.write called or old @shown == render(view, page.areas, now))
+    and (old @output.is_terminal or page.areas == listed(view, @chosen))
+  claim before Output.write(_, printed) {
     last Board.page returned page
       and any Clock.now returned date {
         printed
-          == (if old @is_terminal { clear_terminal } else { "" })
+          == (old self).start()
             + render(view, page.areas, now)
             + time_words(date)
             + page.label()
+            + "\n"
       }
   }
 
   // A board doesn't count as shown unless the system says that all of it was written.
-  claim @shown == old @shown or @shown == "" or last Stdout.write_unbuffered returned :done
+  claim not (last Output.write returned :written)
+    or (last Board.page returned page and @shown == render(view, page.areas, now))
+  claim last Output.write returned :written
+    or @shown == if last Output.write returned :spoiled { "" } else { old @shown }
 
   page = @page(view, now)
   text = render(view, page.areas, now)
-  if text == @shown and not @is_terminal { return }
+  @is_behind = text != @shown
+  if not @is_behind and not @output.is_terminal { return }
 
-  start = if @is_terminal { clear_terminal } else { "" }
-  Console.print("{start}{text}{time_words(Clock.now())}{page.label()}")
+  outcome = @output.write("{@start()}{text}{time_words(Clock.now())}{page.label()}\n")
+  if outcome is :spoiled { @shown = "" }
+  if outcome is not :written { return }
+
   @shown = text
+  @is_behind = false
+  @is_on_alternate_screen = @output.is_terminal
   if view.trouble is not :disconnected { @problem = none }
   if @problem is some(problem) { Log.line(problem) }
 }
@@ -68,7 +83,7 @@ pub fn Board.show(edit self, view: View, now: Millis) {
 // Returns the areas to draw now. A pipe gets them all.
 fn Board.page(self, view: View, now: Millis) -> Page {
   areas = listed(view, @chosen)
-  if not @is_terminal { return Page { areas } }
+  if not @output.is_terminal { return Page { areas } }
 
   // Below the areas come the heading, the page's label, any problem and the cursor.
   screen = Screen.measure()
@@ -93,7 +108,7 @@ fn listed(view: View, chosen: [Name]) -> List<Name> {
 // Logs why there's no feed. On a terminal, that stays below the board until there is one.
 pub fn Board.report(edit self, take problem: LogLine) {
   Log.line(problem)
-  if @is_terminal and Terminal.is_terminal(:error) { @problem = problem }
+  if @output.is_terminal and Terminal.is_terminal(:error) { @problem = problem }
 }
 
 // This leaves out the fraction of a second.

@@ -15,6 +15,7 @@ import ./stopwatch { Stopwatch }
 import ./view { View, fresh_for_ms }
 
 const redraw_interval = 1s
+const time_for_last_board = 1.5s
 const never_woken = tasks.Notify.new()
 
 type Garbled {}
@@ -40,8 +41,11 @@ pub fn follow(server: settings.Peer, edit board: Board) {
       if not tasks.is_canceled() { board.report("no feed: {e}") }
     }
 
-    if not while_ticking(edit board, view, () => retries.wait()) { return }
+    if not while_ticking(edit board, view, () => retries.wait()) { break }
   }
+
+  // Nothing is written once the task has been canceled.
+  tasks.uncanceled(time_for_last_board, () => board.show(view, 0))
 }
 
 // Redraws the board while it waits for `work`, so that a terminal's time ticks without a feed too.

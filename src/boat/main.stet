@@ -7,6 +7,7 @@ import unix { SignalKind }
 import /share/areas { Name }
 import ./board { Board }
 import ./link
+import ./output { Output }
 
 // Shows which shellfish areas are open, closed or unknown, until it's stopped.
 data Options {
@@ -16,7 +17,8 @@ data Options {
 
 Options is cli.Cli { areas as "AREA" }
 
-claim never uses Stdout except [Board.put_up, Board.show, Board.take_down, cli.read]
+claim never uses Stdout except [Output.write, cli.read]
+claim never uses Output.write except [Board.show, Board.take_down]
 
 const requests_to_stop: List<SignalKind> = [:term, :int, :hup, :quit, :xcpu]
 const harmless: List<SignalKind> = [:winch, :chld, :cont]
@@ -26,20 +28,22 @@ const other_signals: List<SignalKind> = SignalKind.all.filter(kind => {
   kind.can_be_received and not requests_to_stop.has(kind) and not harmless.has(kind)
 })
 
-fn main() {
+// The exit code is 1 if the last board couldn't be written.
+fn main() -> u8 {
   options = cli.read<Options>("boat")
   var board = Board(options.areas)
 
   // The last board mustn't be left with anything open, so a signal has to let it be redrawn.
-  _ = sockets.until_signal(requests_to_stop, 2s, () => {
+  (is_taken_down, _) = sockets.until_signal(requests_to_stop, 3s, () => {
     sockets.receive_signals(other_signals, signals => {
-      board.put_up()
       _ = tasks.cancel_when_with(
         edit board,
         () => signals.next(),
         lent => link.follow(options.server, edit lent),
       )
-      board.take_down()
+      tasks.uncanceled(500ms, () => board.take_down())
     })
   })
+
+  if is_taken_down { 0 } else { 1 }
 }
