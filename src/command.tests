@@ -326,3 +326,42 @@ test "an area that's added during an IMPOSE of ALL is closed by it if it has the
     expect news_for("later").has("AREA reef CLOSED general; oil") == (added == "OK 7")
   })
 }
+
+// ## A space in place of a comma
+
+test "a reason that only names areas is refused, after any other refusal" {
+  with_open_areas(() => {
+    for rest in ["cove", "cove,spit", "cove spit"] {
+      expect enter("IMPOSE storm bay {rest}") == "ERR reason_is_area cove"
+    }
+
+    expect enter("CLOSE bay cove") == "ERR reason_is_area cove"
+    expect enter("IMPOSE storm bay ALL") == "ERR reason_is_area ALL"
+    expect enter("IMPOSE storm reef cove") == "ERR no_such_area reef"
+    expect enter("IMPOSE storm bay,reef cove") == "ERR no_such_area reef"
+    expect enter("CLOSE reef cove") == "ERR no_such_area"
+    expect enter("LIST") == "OK 0" and news_for("feed") == []
+    wait(5s)
+    expect send("feed", "").starts_with("HEARTBEAT 6 ")
+
+    for i in 1..=8 { expect enter("IMPOSE c{i} spit") == "OK {6 + i}" }
+    expect enter("IMPOSE storm ALL cove") == "ERR too_many_causes spit"
+  })
+}
+
+test "a reason with any other word is kept as it was written, and so is any reason of ADD" {
+  with_open_areas(() => {
+    expect enter("IMPOSE storm bay cove outfall leak") == "OK 7"
+    expect enter("IMPOSE storm bay covr") == "OK 8"
+    expect enter("CLOSE spit ALL harvest stopped") == "OK 9"
+    expect enter("ADD reef cove") == "OK 10"
+    expect enter("CLOSE cove , ,") == "OK 11"
+    expect news_for("feed") == [
+      "UPDATE 7 bay CLOSED storm (cove outfall leak)",
+      "UPDATE 8 bay CLOSED storm (covr)",
+      "UPDATE 9 spit CLOSED ALL harvest stopped",
+      "UPDATE 10 reef CLOSED cove",
+      "UPDATE 11 cove CLOSED , ,",
+    ]
+  })
+}

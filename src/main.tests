@@ -581,3 +581,16 @@ test "the tool mentions ALL in its help, and explains its refusals" {
     }
   })
 }
+
+test "the tool says to put commas between areas" {
+  with_server(() => {
+    set_up_open_areas()
+    (arguments, word) =
+      each(("impose storm bay cove", "cove"), ("close bay cove", "cove"), ("close bay ALL", "ALL"))
+    refused = official(arguments)
+    expect refused.exit_code == 1 and refused.stdout == ""
+    expect refused.stderr.trim()
+      == "NOT ENTERED: the reason only names areas ({word}), so put commas between areas in impose"
+    expect enter("LIST") == "OK 0"
+  })
+}
