@@ -365,3 +365,44 @@ test "a reason with any other word is kept as it was written, and so is any reas
     ]
   })
 }
+
+table Word    | text: Str | is_area: Bool {
+  bay         | "bay"     | true
+  cove        | "cove"    | true
+  closed_area | "reef"    | true
+  every_area  | "ALL"     | true
+  lower_case  | "all"     | false
+  capital     | "Cove"    | false
+  longer      | "cove."   | false
+  shorter     | "cov"     | false
+}
+
+table Gap | text: Str {
+  space   | " "
+  comma   | ","
+  both    | ", "
+  several | "  ,,"
+}
+
+type Words = List<(Gap, Word)> where it.size <= 4
+
+test "a closure is refused exactly when its reason could be more of its areas" (
+  words: Words,
+  last_gap: Gap?,
+) {
+  with_open_areas(() => {
+    expect enter("ADD reef") == "OK 7"
+    reason = words.map(((gap, word)) => "{gap.text}{word.text}").join("") + (last_gap?.text else "")
+    for start in ["CLOSE bay", "IMPOSE rain bay", "IMPOSE oil bay,spit", "IMPOSE storm ALL"] {
+      listed = enter("LIST")
+      _ = news_for("feed")
+      reply = enter("{start} {reason}")
+      if words.first() is some((_, first)) and words.all(((_, word)) => word.is_area) {
+        expect reply == "ERR reason_is_area {first.text}"
+        expect enter("LIST") == listed and news_for("feed") == []
+      } else {
+        expect reply.starts_with("OK") and news_for("feed")[0].contains(reason.trim())
+      }
+    }
+  })
+}
