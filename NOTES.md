@@ -19,6 +19,7 @@
 9. A command for several areas takes effect in all of them or in none, even in a power cut.
 10. `LIFT cause ALL` removes no other cause.
 11. A running boat that can write shows what it knows now, whatever happened to earlier writes.
+12. A refused command changes nothing.
 
 ## Other rules
 - An area has to be added before it can be closed, so a misspelled closure is refused.
@@ -36,7 +37,8 @@
   area that there is when its turn comes, and LIFT on each where the cause stands, in byte order of
   name. It's refused if there's no such area, and the cause `general` is a `bad_cause` with it.
 - A refused IMPOSE, LIFT or LIST changes nothing and keeps the connection. A bad cause comes first, then
-  a bad name, too many names and a bad reason, and then the first area that's at fault.
+  a bad name, too many names and a bad reason, then the first area that's at fault, and last of all
+  `reason_is_area`.
 - A boat is given the reason alone for an area that's closed only for `general`. Otherwise it's given
   every cause in byte order, each with its reason, or all bare if that would pass 200 bytes.
 - If a closure of any cause fails, or isn't saved within 2 seconds, all heartbeats stop while any of its

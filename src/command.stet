@@ -54,6 +54,18 @@ fn without_repeats(names: [Name]) -> List<Name> {
   distinct
 }
 
+const word_gaps = ascii_set(" ,")
+
+// Returns the words in the reason of a CLOSE or an IMPOSE.
+pub fn Command.reason_words(self) -> List<Text> {
+  match self {
+    :close(_, reason) | :impose(_, _, reason) | :impose_all(_, reason) => {
+      reason.split_in(word_gaps).filter(word => not word.is_empty()).map(word => "{word}")
+    }
+    :add(_, _) | :reopen(_) | :lift(_, _) | :lift_all(_) => []
+  }
+}
+
 // Returns the part of the command that's about one of its areas.
 pub fn Command.part_for(self, area: Name) -> Command {
   match self {

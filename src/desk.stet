@@ -204,11 +204,13 @@ fn confirmation(command: Command, receipt: Receipt) -> Text {
 }
 
 fn refusal_reply(command: Command, refusal: Refusal) -> Text {
-  match command {
-    :add(_, _) | :close(_, _) | :reopen(_) => "ERR {refusal.fault.name}"
-    :impose(_, _, _) | :lift(_, _) | :impose_all(_, _) | :lift_all(_) =>
-      "ERR {refusal.fault.name} {refusal.area else "ALL"}"
+  names_area = match command {
+    :add(_, _) | :close(_, _) | :reopen(_) => refusal.fault is :reason_is_area
+    :impose(_, _, _) | :lift(_, _) | :impose_all(_, _) | :lift_all(_) => true
   }
+
+  reply = "ERR {refusal.fault.name}"
+  if names_area { "{reply} {refusal.area else "ALL"}" } else { reply }
 }
 
 // Each notice has a line of its own, since the log would cut a long list of areas short.

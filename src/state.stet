@@ -73,8 +73,9 @@ pub type Fault =
   | too_many_causes
   | no_such_closure
   | other_causes
+  | reason_is_area
 
-// The first area that's at fault, or none if ALL came to no areas.
+// The first area that's at fault, or none if the word ALL is.
 pub data Refusal { area: Name?, fault: Fault }
 
 // A command's notices, and the number of the last.
@@ -90,11 +91,14 @@ pub fn Receipt.areas(self) -> List<Name> {
 pub fn State.enter(edit self, command: Command, origin: Origin) -> Receipt fails Refusal {
   spec acted_on = (old self).areas_for(command)
 
-  // It's refused only if it has no areas or one is at fault, which one that exists never is for a
-  // CLOSE. A refusal changes nothing.
+  // It's refused only if it has no areas, its reason only names areas, or one of its areas is at
+  // fault, which one that exists never is for a CLOSE. A refusal changes nothing.
+  spec has_fair_reason = not (old self).are_all_areas(command.reason_words())
   claim succeeds
-    == (acted_on.size > 0 and every area in acted_on { (old self).allows(command, area) })
-  claim if command is :close(area, _) { succeeds == (old @areas).has(area) }
+    == (acted_on.size > 0
+      and has_fair_reason
+      and every area in acted_on { (old self).allows(command, area) })
+  claim if command is :close(area, _) { succeeds == ((old @areas).has(area) and has_fair_reason) }
   claim if fails { identical(self, old self) }
 
   // It closes or lifts its cause in each area that it acts on, and leaves all else alone.
@@ -164,6 +168,12 @@ pub fn State.enter(edit self, command: Command, origin: Origin) -> Receipt fails
 
   for area in names {
     if @fault_in(area, command) is some(fault) { fail Refusal { area, fault } }
+  }
+
+  // The official typed a space for a comma, and would take those areas for closed.
+  words = command.reason_words()
+  if @are_all_areas(words) {
+    fail Refusal { area: Name.of(words[0]), fault: :reason_is_area }
   }
 
   var notices = List<Notice>()
@@ -310,6 +320,11 @@ fn State.fault_in(self, name: Name, command: Command) -> Fault? {
     :close(_, _) | :reopen(_) | :impose(_, _, _) | :lift(_, _) => none
     :impose_all(_, _) | :lift_all(_) => none
   }
+}
+
+fn State.are_all_areas(self, words: [Text]) -> Bool {
+  not words.is_empty()
+    and words.all(word => word == "ALL" or (Name.of(word) is some(name) and @areas.has(name)))
 }
 
 // Stores an area, with a notice that has the next number.

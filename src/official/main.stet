@@ -87,6 +87,8 @@ fn explain(reply: Str, action: Action) -> LogLine? {
     "no_such_closure" if area == "ALL" => "no area is closed for that cause"
     "no_such_closure" => "that area isn't closed for that cause ({area})"
     "other_causes" => "that area is closed for other causes, which have to be lifted ({area})"
+    "reason_is_area" =>
+      "the reason only names areas ({try named}), so put commas between areas in impose"
     "not_saved" => "the server couldn't save it, so see its log and try again"
     else => none
   }
