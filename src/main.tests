@@ -594,3 +594,58 @@ test "the tool says to put commas between areas" {
     expect enter("LIST") == "OK 0"
   })
 }
+
+// ## Lifting a cause where a closure is unsaved
+
+fn fail_to_save(commands: [Text]) {
+  set_disk_fault(:full)
+  for command in commands { expect enter(command) == "ERR not_saved" }
+  set_disk_fault(:ok)
+}
+
+test "a LIFT that would open an area with an unsaved closure is refused whole" {
+  with_server(() => {
+    set_up_open_areas()
+    expect enter("IMPOSE rain bay,cove") == "OK 8"
+    boat = host("boat").start_command("--server server:8090 bay cove", program: "boat")
+    fail_to_save(["IMPOSE algae cove"])
+    listed = enter("LIST")
+    expect enter("LIFT rain bay,cove") == "ERR unsaved_closure cove"
+    expect enter("LIFT rain ALL") == "ERR unsaved_closure cove"
+    expect enter("LIFT rain cove,spit") == "ERR no_such_closure spit"
+    expect enter("LIFT rain cove,reef") == "ERR no_such_area reef"
+
+    refused = official("lift rain cove")
+    expect refused.exit_code == 1 and refused.stdout == ""
+    expect refused.stderr.trim()
+      == "NOT ENTERED: that area has an UNSAVED closure (cove), so enter that closure again"
+    expect enter("LIST") == listed
+    expect boat.stdout().contains("CLOSED   bay: rain\nCLOSED   cove: rain\n-- current")
+    expect not boat.stdout().contains("OPEN")
+
+    expect enter("IMPOSE algae cove") == "OK 9"
+    expect enter("LIFT rain ALL") == "OK 11 STILL_CLOSED cove"
+  })
+}
+
+test "so is a REOPEN, but not a LIFT that leaves the area closed or is for the same cause" {
+  with_server(() => {
+    set_up_open_areas()
+    expect enter("CLOSE bay") == "OK 7" and enter("IMPOSE rain bay,cove") == "OK 9"
+    fail_to_save(["IMPOSE algae bay", "IMPOSE rain cove heavy"])
+    expect enter("REOPEN bay") == "ERR other_causes"
+    expect enter("LIFT rain bay") == "OK 10 STILL_CLOSED bay"
+    expect enter("REOPEN bay") == "ERR unsaved_closure bay"
+    expect enter("LIFT rain cove") == "OK 11" and not enter("LIST").contains("cove")
+  })
+}
+
+test "the refusal names the first such area" {
+  with_server(() => {
+    set_up_open_areas()
+    expect enter("IMPOSE rain ALL") == "OK 9" and enter("CLOSE bay") == "OK 10"
+    fail_to_save(["IMPOSE rain ALL", "IMPOSE algae ALL"])
+    expect enter("LIFT rain bay,spit,cove") == "ERR unsaved_closure spit"
+    expect enter("LIFT rain ALL") == "ERR unsaved_closure cove"
+  })
+}
