@@ -366,6 +366,10 @@ fn Model.sign(self, area: Area) -> Str {
 }
 
 fn Model.allows(self, verb: Str, cause: Cause, area: Area) -> Bool {
+  others = Cause.all.filter(it => it != cause)
+  would_be_open = verb is "LIFT" | "REOPEN" and not others.any(it => @closures.has((area, it)))
+  if would_be_open and others.any(it => @lost_closures.has((area, it))) { return false }
+
   match verb {
     "ADD" => not @added.has(area)
     "LIFT" => @closures.has((area, cause))
@@ -388,7 +392,8 @@ fn Model.enter_for_all(edit self, verb: Str, cause: Cause) {
     if verb == "IMPOSE" { @added.has(area) } else { @closures.has((area, cause)) }
   })
 
-  is_valid = cause is not :general and not areas.is_empty()
+  is_valid =
+    cause is not :general and not areas.is_empty() and areas.all(area => @allows(verb, cause, area))
   @follow(enter("{verb} {cause.name} ALL"), verb, cause, areas, is_valid)
 }
 
@@ -414,6 +419,25 @@ fn Model.listing(self) -> List<Text> {
 }
 
 test "a boat's board and LIST agree with a plain model" (actions: Actions) {
+  expect_agreement(actions)
+}
+
+// Random actions seldom get this far by themselves.
+test "they also agree with it after a closure of a closed area has failed" (
+  standing: Cause,
+  lost: Cause,
+  actions: Actions,
+) {
+  start: List<Action> = [
+    :impose(standing, [:samish]),
+    :fill_disk,
+    :impose(lost, [:samish]),
+    :free_disk,
+  ]
+  expect_agreement(start + actions)
+}
+
+fn expect_agreement(actions: [Action]) {
   with_server(() => {
     sign_in("ann")
     expect enter("ADD samish") == "OK 1" and enter("REOPEN samish") == "OK 2"
@@ -647,5 +671,33 @@ test "the refusal names the first such area" {
     fail_to_save(["IMPOSE rain ALL", "IMPOSE algae ALL"])
     expect enter("LIFT rain bay,spit,cove") == "ERR unsaved_closure spit"
     expect enter("LIFT rain ALL") == "ERR unsaved_closure cove"
+  })
+}
+
+test "however a lift races a closure on a bad disk, an area that's closed and UNSAVED stays closed" {
+  with_server(() => {
+    set_up_open_areas()
+    for name in ["bo", "cy"] { sign_in(name) }
+    (standing, lift) = each(
+      ("IMPOSE rain bay", "LIFT rain bay"),
+      ("IMPOSE rain bay", "LIFT rain ALL"),
+      ("CLOSE bay", "REOPEN bay"),
+    )
+    expect enter(standing) == "OK 7"
+    closure = each("IMPOSE algae cove,bay", "IMPOSE algae ALL")
+    (first, second) = if each(true, false) { (lift, closure) } else { (closure, lift) }
+
+    var must_stay_closed = false
+    for (name, command) in [("ann", first), ("bo", second)] {
+      set_disk_fault(each(:slow(3s), :full, :error), optional: true)
+      _ = send(name, "{command}\n", 100ms)
+      for _ in 0..(if name == "ann" { 1 } else { 10 }) {
+        listed = enter("LIST bay", "cy")
+        is_closed = listed.contains("CLOSURE bay")
+        expect is_closed or not must_stay_closed
+        if is_closed and listed.contains("UNSAVED bay algae") { must_stay_closed = true }
+        wait(1s)
+      }
+    }
   })
 }
