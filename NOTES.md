@@ -20,6 +20,7 @@
 10. `LIFT cause ALL` removes no other cause.
 11. A running boat that can write shows what it knows now, whatever happened to earlier writes.
 12. A refused command changes nothing.
+13. An area that LIST has as closed and UNSAVED is never opened by lifting another cause.
 
 ## Other rules
 - An area has to be added before it can be closed, so a misspelled closure is refused.
@@ -38,7 +39,7 @@
   name. It's refused if there's no such area, and the cause `general` is a `bad_cause` with it.
 - A refused IMPOSE, LIFT or LIST changes nothing and keeps the connection. A bad cause comes first, then
   a bad name, too many names and a bad reason, then the first area that's at fault, and last of all
-  `reason_is_area`.
+  `reason_is_area` or `unsaved_closure`.
 - A boat is given the reason alone for an area that's closed only for `general`. Otherwise it's given
   every cause in byte order, each with its reason, or all bare if that would pass 200 bytes.
 - If a closure of any cause fails, or isn't saved within 2 seconds, all heartbeats stop while any of its
@@ -47,6 +48,9 @@
   UNSAVED.
 - An IMPOSE of ALL that fails is UNSAVED in each area that the server had by then. A LIFT of ALL clears
   nothing in the areas that it passes over.
+- REOPEN gets `unsaved_closure` even if the area is already open, since it would leave it open.
+- A LIFT or REOPEN takes turns with any other command that's for another cause in one of its areas, so
+  the later one waits for the earlier to be saved or to fail. For this, ALL counts as every area.
 - In LIST, a space, a control character or a `%` in an official's name is percent-encoded.
 - An IMPOSE, LIFT or LIST line may be 256 KiB, which is enough to name every area and be told that it's
   too many. Any other may be 1,024 bytes. A longer one is a `bad_command`.

@@ -29,6 +29,8 @@ pub fn Command.cause(self) -> Cause {
   }
 }
 
+pub fn Command.is_lift(self) -> Bool { self is :reopen(_) | :lift(_, _) | :lift_all(_) }
+
 // Returns each area once, in the order in which they're first named, or none for ALL.
 pub fn Command.named_areas(self) -> List<Name>? {
   claim (result is none) == @is_for_all()

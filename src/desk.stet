@@ -153,8 +153,18 @@ fn save(command: Command, official: Str) -> Text {
     result == confirmation(command, receipt)
   }
 
-  claim Database.change called
-  claim before State.enter(_, entered, _) { entered == command }
+  claim Database.change called or unsaved.wait_for_turn returned false
+  claim before State.enter(_, entered, _, _) { entered == command }
+
+  // It opens no area where a closure for another cause has failed by the time that its turn comes.
+  claim before Unsaved.failed_besides(cause) {
+    cause == command.cause() and unsaved.wait_for_turn returned true
+  }
+
+  claim not result.starts_with("OK")
+    or (last Unsaved.failed_besides returned areas
+      and last Database<State>.change<Receipt> returned receipt
+      and receipt.opens_none_of(areas))
 
   // A closure is noted before the save begins, and only its own success or refusal takes it off.
   claim before Database.change(_, _, _) { Unsaved.begin(command) returned _ }
@@ -170,8 +180,11 @@ fn save(command: Command, official: Str) -> Text {
   }
 
   attempt = Attempt { ticket: Unsaved.begin(command, Clock.monotonic()) }
+  if not unsaved.wait_for_turn(attempt.ticket) { return "ERR not_saved" }
+
+  failed = Unsaved.failed_besides(command.cause())
   receipt = database.change(rules.no_caller(), (state, tx) => {
-    state.enter(command, Origin { official, at: tx.now })
+    state.enter(command, Origin { official, at: tx.now }, failed)
   }) catch e {
     match e {
       Refusal(refusal) => {
@@ -205,7 +218,7 @@ fn confirmation(command: Command, receipt: Receipt) -> Text {
 
 fn refusal_reply(command: Command, refusal: Refusal) -> Text {
   names_area = match command {
-    :add(_, _) | :close(_, _) | :reopen(_) => refusal.fault is :reason_is_area
+    :add(_, _) | :close(_, _) | :reopen(_) => refusal.fault is :reason_is_area | :unsaved_closure
     :impose(_, _, _) | :lift(_, _) | :impose_all(_, _) | :lift_all(_) => true
   }
 

@@ -86,7 +86,10 @@ fn enter(
   edit notices: List<Notice>,
   edit saved_at: List<Millis>,
 ) {
-  receipt = server.enter(command, Origin { official: "", at: Moment.epoch() }) catch _ { return }
+  receipt = server.enter(command, Origin { official: "", at: Moment.epoch() }, Set()) catch _ {
+    return
+  }
+
   notices.extend(receipt.notices)
   saved_at.grow_by(receipt.notices.size, now)
 }
@@ -110,7 +113,7 @@ pub fn run_desk(commands: [(Command, Origin)]) -> (State, List<Command>) {
     }
 
     // allow(lost-edit): this state only stands in for the store.
-    _ = server.enter(command, origin) catch _ { continue }
+    _ = server.enter(command, origin, Set()) catch _ { continue }
     accepted.push(command)
   }
 

@@ -171,7 +171,7 @@ fn hears_heartbeats() -> Bool {
   send("listener", "").contains("HEARTBEAT")
 }
 
-test "nor once another cause is lifted from an area whose closure failed" {
+test "nor can another cause be lifted from an area whose closure failed" {
   with_boat(boat => {
     expect enter("IMPOSE algae samish") == "OK 4"
     set_disk_fault(:full)
@@ -179,16 +179,25 @@ test "nor once another cause is lifted from an area whose closure failed" {
     expect hears_heartbeats()
 
     set_disk_fault(:ok)
-    expect enter("LIFT algae samish") == "OK 5"
+    expect enter("LIFT algae samish") == "ERR unsaved_closure samish"
+    expect consistently(1m, () => shows(boat, "CLOSED"))
+  })
+}
+
+test "neither another cause nor a refusal clears a closure that failed" {
+  with_boat(boat => {
+    fail_to_save(["IMPOSE rain samish"])
     wait(20s)
     expect consistently(1m, () => shows(boat, "UNKNOWN"))
     expect enter("LIST samish") == "OK 1\nUNSAVED samish rain"
 
-    // Neither another cause nor a refusal clears it.
-    expect enter("REOPEN samish") == "OK 6"
+    expect enter("REOPEN samish") == "ERR unsaved_closure samish"
+    expect enter("IMPOSE rain samish drayton") == "ERR reason_is_area drayton"
     expect enter("LIFT rain samish") == "ERR no_such_closure samish"
     expect not hears_heartbeats()
-    expect enter("IMPOSE rain samish") == "OK 7" and hears_heartbeats()
+    expect enter("CLOSE samish") == "OK 4" and enter("LIST").ends_with("UNSAVED samish rain")
+    expect enter("IMPOSE rain samish") == "OK 5" and not enter("LIST").contains("UNSAVED")
+    expect hears_heartbeats()
   })
 }
 

@@ -74,6 +74,7 @@ pub type Fault =
   | no_such_closure
   | other_causes
   | reason_is_area
+  | unsaved_closure
 
 // The first area that's at fault, or none if the word ALL is.
 pub data Refusal { area: Name?, fault: Fault }
@@ -87,17 +88,27 @@ pub fn Receipt.areas(self) -> List<Name> {
   @notices.map(notice => notice.area)
 }
 
-// Carries out an official's command, in all of its areas or in none.
-pub fn State.enter(edit self, command: Command, origin: Origin) -> Receipt fails Refusal {
+pub spec fn Receipt.opens_none_of(self, areas: Set<Name>) -> Bool {
+  every notice in @notices {
+    if areas.has(notice.area) { notice.status is :closed(_) }
+  }
+}
+
+// Carries out an official's command, in all of its areas or in none. The areas in `unsaved` have a
+// closure that failed, for another cause than the command's.
+pub fn State.enter(edit self, command: Command, origin: Origin, unsaved: Set<Name>) -> Receipt
+    fails Refusal {
   spec acted_on = (old self).areas_for(command)
 
   // It's refused only if it has no areas, its reason only names areas, or one of its areas is at
   // fault, which one that exists never is for a CLOSE. A refusal changes nothing.
   spec has_fair_reason = not (old self).are_all_areas(command.reason_words())
   claim succeeds
-    == (acted_on.size > 0
-      and has_fair_reason
-      and every area in acted_on { (old self).allows(command, area) })
+    == (acted_on.size > 0 and has_fair_reason and every area in acted_on {
+      (old self).allows(command, area)
+        and not (unsaved.has(area) and (old self).would_leave_open(command, area))
+    })
+
   claim if command is :close(area, _) { succeeds == ((old @areas).has(area) and has_fair_reason) }
   claim if fails { identical(self, old self) }
 
@@ -114,6 +125,14 @@ pub fn State.enter(edit self, command: Command, origin: Origin) -> Receipt fails
   claim every area: Name, cause: Cause {
     if (old self).closure(area, cause) is not none and not command.lifts(area, cause) {
       @closure(area, cause) is not none and @status(area) is some(:closed(_))
+    }
+  }
+
+  // Nor does an area with an unsaved closure open.
+  claim if succeeds { result.opens_none_of(unsaved) }
+  claim every area: Name {
+    if unsaved.has(area) and (old self).status(area) is some(:closed(_)) {
+      @status(area) is some(:closed(_))
     }
   }
 
@@ -174,6 +193,12 @@ pub fn State.enter(edit self, command: Command, origin: Origin) -> Receipt fails
   words = command.reason_words()
   if @are_all_areas(words) {
     fail Refusal { area: Name.of(words[0]), fault: :reason_is_area }
+  }
+
+  for area in names {
+    if unsaved.has(area) and @would_leave_open(command, area) {
+      fail Refusal { area, fault: :unsaved_closure }
+    }
   }
 
   var notices = List<Notice>()
@@ -325,6 +350,18 @@ fn State.fault_in(self, name: Name, command: Command) -> Fault? {
 fn State.are_all_areas(self, words: [Text]) -> Bool {
   not words.is_empty()
     and words.all(word => word == "ALL" or (Name.of(word) is some(name) and @areas.has(name)))
+}
+
+fn State.would_leave_open(self, command: Command, name: Name) -> Bool {
+  claim if command.names(name) {
+    result
+      == (command.lifts(name, command.cause())
+        and @areas.has(name)
+        and every cause: Cause { @closure(name, cause) is none or command.lifts(name, cause) })
+  }
+
+  area = @areas.get(name) else return false
+  command.is_lift() and area.closures.all((cause, _) => cause == command.cause())
 }
 
 // Stores an area, with a notice that has the next number.

@@ -6,19 +6,26 @@
 //
 // Commands that overlap may be saved in either order. So every closure is noted, even of an area
 // that's closed now, and no command that overlaps a closure can take it off the list.
+//
+// A lift is judged by this list, and can't be called back once the store has it. So it takes turns
+// with any command that could change what the list has for its areas.
+import tasks
 import /share/areas { Cause, Name }
 import ./command { Command }
 import ./state { State }
 
 const longest_normal_save = 2s
+const command_ended = tasks.Notify.new()
 
 pub shared port Unsaved = Closures {
   begin,
+  is_turn_of,
   note_saved,
   note_refused,
   give_up,
   any_overdue,
   failures,
+  failed_besides,
 }
 
 // Commands get these in the order in which they're entered.
@@ -40,6 +47,7 @@ fn Closure.areas(self, state: State) -> List<Name> {
 
 pub type Closures {
   next_ticket: Ticket = 0,
+  under_way: Map<Ticket, Command> = Map(),
   saving: Map<Ticket, Closure> = Map(),
   // Each has the first ticket that came after the failure.
   failed: Map<(Name, Cause), Ticket> = Map(),
@@ -70,6 +78,7 @@ pub fn Closures.begin(edit self, command: Command, now: MonotonicTime) -> Ticket
 
   ticket = @next_ticket
   @next_ticket += 1
+  @under_way[ticket] = command
   if command is :close(_, _) | :impose(_, _, _) | :impose_all(_, _) {
     @saving[ticket] = Closure {
       names: command.named_areas(),
@@ -79,6 +88,24 @@ pub fn Closures.begin(edit self, command: Command, now: MonotonicTime) -> Ticket
   }
 
   ticket
+}
+
+// Returns false if the task is canceled first.
+pub fn wait_for_turn(ticket: Ticket) -> Bool {
+  command_ended.wait_until(() => Unsaved.is_turn_of(ticket))
+}
+
+pub fn Closures.is_turn_of(self, ticket: Ticket) -> Bool {
+  command = @under_way[ticket]
+  not @under_way.any((earlier, other) => earlier < ticket and must_take_turns(command, other))
+}
+
+fn must_take_turns(one: Command, other: Command) -> Bool {
+  if one.cause() == other.cause() or not (one.is_lift() or other.is_lift()) { return false }
+
+  areas = one.named_areas() else return true
+  other_areas = other.named_areas() else return true
+  areas.any(area => other_areas.has(area))
 }
 
 // The command for this cause was saved, and made a notice for each of these areas.
@@ -111,7 +138,7 @@ pub fn Closures.note_refused(edit self, ticket: Ticket) {
   @saving.swap_remove(ticket)
 }
 
-// This does nothing if the command was saved or refused.
+// Ends the command's turn. A closure has then failed, unless it was saved or refused.
 pub fn Closures.give_up(edit self, ticket: Ticket, state: State) {
   claim not @saving.has(ticket) and @keeps_others(old self, ticket)
   claim every area: Name, cause: Cause {
@@ -122,6 +149,9 @@ pub fn Closures.give_up(edit self, ticket: Ticket, state: State) {
         (old @failed).get((area, cause))
       }
   }
+
+  @under_way.swap_remove(ticket)
+  command_ended.wake_all()
 
   closure = @saving.swap_remove(ticket) else return
   areas = closure.areas(state)
@@ -157,6 +187,15 @@ pub fn Closures.any_overdue(self, state: State, now: MonotonicTime) -> Bool {
 
 // Returns the area and cause of each closure that has failed, in no particular order.
 pub fn Closures.failures(self) -> List<(Name, Cause)> { @failed.keys() }
+
+// Returns the areas where a closure for any other cause has failed.
+pub fn Closures.failed_besides(self, cause: Cause) -> Set<Name> {
+  claim every area: Name {
+    result.has(area) == any failure in @failures() { failure.0 == area and failure.1 != cause }
+  }
+
+  Set.of(@failures().filter(failure => failure.1 != cause).map(failure => failure.0))
+}
 
 // Every other command's closure is still being waited for, and no ticket will be given twice.
 spec fn Closures.keeps_others(self, before: Closures, ticket: Ticket) -> Bool {

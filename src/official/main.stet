@@ -89,6 +89,7 @@ fn explain(reply: Str, action: Action) -> LogLine? {
     "other_causes" => "that area is closed for other causes, which have to be lifted ({area})"
     "reason_is_area" =>
       "the reason only names areas ({try named}), so put commas between areas in impose"
+    "unsaved_closure" => "that area has an UNSAVED closure ({area}), so enter that closure again"
     "not_saved" => "the server couldn't save it, so see its log and try again"
     else => none
   }
