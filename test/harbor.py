@@ -1,9 +1,14 @@
 """Helpers for the scripts that watch what a built boat writes."""
 import contextlib
+import fcntl
 import os
+import select
+import signal
 import socket
+import struct
 import subprocess
 import tempfile
+import termios
 import time
 from subprocess import DEVNULL, PIPE
 
@@ -43,6 +48,35 @@ def fresh_server():
         for area in ["bay", "cove", "spit"]:
             assert enter(f"ADD {area}").startswith("OK") and enter(f"REOPEN {area}").startswith("OK")
         yield
+
+
+@contextlib.contextmanager
+def on_a_terminal(command):
+    """Runs the command on a terminal of 24 by 80, and gives the crew's end of that."""
+    crew, program = os.openpty()
+    fcntl.ioctl(crew, termios.TIOCSWINSZ, struct.pack("4H", 24, 80, 0, 0))
+    streams = {"stdin": program, "stdout": program, "stderr": program}
+
+    def take_terminal():
+        fcntl.ioctl(0, termios.TIOCSCTTY, 0)
+        heed_signals()
+
+    with running(command, start_new_session=True, preexec_fn=take_terminal, **streams):
+        try:
+            yield crew
+        finally:
+            os.close(crew)
+            os.close(program)
+
+
+def heed_signals():
+    """A script that's run in the background, or under nohup, would pass these on as ignored."""
+    for number in [signal.SIGINT, signal.SIGQUIT, signal.SIGHUP]:
+        signal.signal(number, signal.SIG_DFL)
+
+
+def read_waiting(terminal, most=4096):
+    return os.read(terminal, most) if select.select([terminal], [], [], 0)[0] else b""
 
 
 def becomes_true(seconds, test):

@@ -1,16 +1,19 @@
 #!/usr/bin/env python3
-"""Makes the built boat's writes fail, which a scene can't do."""
+"""Makes the built boat's writes fail in ways that a scene can't."""
 import contextlib
+import os
 import re
 import resource
 import select
+import shlex
 import time
 from pathlib import Path
 from subprocess import PIPE
 
-from harbor import BOAT, becomes_true, enter, fresh_server, running
+from harbor import BOAT, becomes_true, enter, fresh_server, on_a_terminal, read_waiting, running
 
 CANT_DRAW = "CAN'T DRAW: treat no area as open"
+STOPPED = "STOPPED: treat no area as open"
 ALL_OPEN = ["OPEN     bay", "OPEN     cove", "OPEN     spit", "-- current, at update 6 --"]
 
 
@@ -97,10 +100,25 @@ def starts_afresh_in_a_file_that_was_emptied():
         assert path.read_text().startswith("CLOSED   bay\n")
 
 
+def has_the_last_word_after_ctrl_c_on_tee():
+    seen = bytearray()
+
+    def has_shown(text):
+        seen.extend(read_waiting(terminal))
+        return text.encode() in seen
+
+    with on_a_terminal(["sh", "-c", f"trap : INT; {shlex.join(BOAT)} | tee log; echo prompt"]) as terminal:
+        assert becomes_true(10, lambda: has_shown("current, at update 6"))
+        os.write(terminal, b"\x03")
+        assert becomes_true(10, lambda: has_shown("prompt"))
+        assert STOPPED in seen.decode().rpartition("OPEN")[2], seen
+
+
 for test in [
     draws_again_after_failed_writes,
     recovers_wherever_writes_stop,
     starts_afresh_in_a_file_that_was_emptied,
+    has_the_last_word_after_ctrl_c_on_tee,
 ]:
     with fresh_server():
         test()

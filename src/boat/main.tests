@@ -143,6 +143,15 @@ test "nor does one that's sent Ctrl-Z" {
   })
 }
 
+test "a boat whose reader has gone says that it has stopped, and fails" {
+  with_live_boat(boat => {
+    boat.close_output()
+    if each(true, false) { boat.signal(:int) } else { _ = serve("UPDATE 8 samish CLOSED\n") }
+    expect boat.wait_for_exit(1s) == 1
+    expect boat.stderr() == "STOPPED: treat no area as open\n"
+  })
+}
+
 test "a terminal's board is redrawn each second, with the time" {
   scenarios.run(main, autostart: false, () => {
     listen_at("feed", 9000)
