@@ -10,10 +10,9 @@ import time
 from pathlib import Path
 from subprocess import PIPE
 
-from harbor import BOAT, becomes_true, enter, fresh_server, on_a_terminal, read_waiting, running
+from harbor import BOAT, STOPPED, becomes_true, enter, fresh_server, on_a_terminal, read_waiting, running
 
 CANT_DRAW = "CAN'T DRAW: treat no area as open"
-STOPPED = "STOPPED: treat no area as open"
 ALL_OPEN = ["OPEN     bay", "OPEN     cove", "OPEN     spit", "-- current, at update 6 --"]
 
 

@@ -1,15 +1,21 @@
 #!/usr/bin/env python3
-"""Sends the built client each signal that it could catch. None may leave a closed area as OPEN.
+"""Sends the built client each signal that it could catch. None may leave a closed area as OPEN,
+and each that ends it has to be announced, whatever has become of its output.
 
 A scene can't show this, since most signals do nothing there.
 """
 import contextlib
+import fcntl
 import os
+import resource
 import signal
 import socket
 import subprocess
 import time
 from pathlib import Path
+from subprocess import PIPE
+
+from harbor import BOAT, STOPPED, heed_signals, running
 
 # These kill or freeze a program outright, or can't be caught in Stet.
 OUTRIGHT = "KILL STOP TTIN TTOU ABRT TRAP ILL BUS FPE SEGV SYS STKFLT".split()
@@ -29,10 +35,9 @@ def comes_to_show(*signs):
 
 
 def is_safe_after(number, feed):
-    command = [f"{os.environ['BIN']}/boat", "--server", f"127.0.0.1:{os.environ['PORT']}"]
     with OUTPUT.open("w") as output:
         # In a group of its own, as under a shell, the system lets it be suspended.
-        boat = subprocess.Popen(command, stdout=output, process_group=0)
+        boat = subprocess.Popen(BOAT, stdout=output, stderr=subprocess.DEVNULL, process_group=0)
     try:
         with feed.accept()[0] as connection:
             connection.sendall(b"SNAPSHOT 1 1\nAREA samish OPEN\nHEARTBEAT 1 0\n")
@@ -47,7 +52,41 @@ def is_safe_after(number, feed):
         boat.wait()
 
 
+def check_last_words(fate, feed):
+    """Has a boat for each signal, whose output works, is stalled, is unread or is a full file."""
+    with contextlib.ExitStack() as stack:
+        boats = {}
+        for number in SIGNALS - HARMLESS - {signal.SIGXFSZ}:  # That one only makes a write fail.
+            output = stack.enter_context(OUTPUT.open("w")) if fate == "full" else PIPE
+            options = {"stdout": output, "stderr": PIPE, "preexec_fn": heed_signals, "text": True}
+            boat = boats[number] = stack.enter_context(running(BOAT, process_group=0, **options))
+            connection = stack.enter_context(feed.accept()[0])
+            connection.sendall(b"SNAPSHOT 1 1\nAREA samish OPEN\nHEARTBEAT 1 0\n")
+            if fate == "full":
+                assert comes_to_show("OPEN")
+                resource.prlimit(boat.pid, resource.RLIMIT_FSIZE, (1, 1))
+            else:
+                assert any(line.startswith("-- current") for line in boat.stdout)
+            if fate == "unread":
+                boat.stdout.close()
+            if fate == "stalled":
+                room = fcntl.fcntl(boat.stdout, fcntl.F_SETPIPE_SZ, 4096)
+                for update in range(2, room // 100):
+                    connection.sendall(f"UPDATE {update} area-{update} CLOSED {'x' * 200}\n".encode())
+
+        time.sleep(0.2)
+        for number, boat in boats.items():
+            boat.send_signal(number)
+        for number, boat in boats.items():
+            ending = (boat.wait(10), boat.stderr.read())
+            assert ending == (int(fate != "works"), f"{STOPPED}\n"), (fate, number, ending)
+            if fate == "works":
+                assert "UNKNOWN  samish" in boat.stdout.read()
+
+
 with socket.create_server(("127.0.0.1", int(os.environ["PORT"]))) as feed:
     feed.settimeout(10)
     for number in sorted(SIGNALS):
         assert is_safe_after(number, feed), f"the board is wrong after: {signal.strsignal(number)}"
+    for fate in ["works", "stalled", "unread", "full"]:
+        check_last_words(fate, feed)
