@@ -77,4 +77,6 @@
 - The client says `CAN'T DRAW` once for each run of failed writes, and tries again each second. In a
   file, it first finishes any line that was cut short, and adds a blank line. It reads the size of
   /dev/stdout to find the cut.
+- A client whose output isn't a terminal says `STOPPED` once, before it writes its last board. It only
+  finds that its reader has gone when it next has a board to write.
 - The client exits with 1 if its reader has gone, or its last board can't be written within 1.5 seconds.

@@ -15,6 +15,7 @@ from subprocess import DEVNULL, PIPE
 FEED = int(os.environ["PORT"])
 DESK = FEED + 1
 TOKEN = "0123456789abcdef0123"
+CANT_DRAW = "CAN'T DRAW: treat no area as open"
 STOPPED = "STOPPED: treat no area as open"
 BOAT = [f"{os.environ['BIN']}/boat", "--server", f"127.0.0.1:{FEED}"]
 

@@ -10,9 +10,9 @@ import time
 from pathlib import Path
 from subprocess import PIPE
 
-from harbor import BOAT, STOPPED, becomes_true, enter, fresh_server, on_a_terminal, read_waiting, running
+from harbor import BOAT, CANT_DRAW, STOPPED
+from harbor import becomes_true, enter, fresh_server, on_a_terminal, read_waiting, running
 
-CANT_DRAW = "CAN'T DRAW: treat no area as open"
 ALL_OPEN = ["OPEN     bay", "OPEN     cove", "OPEN     spit", "-- current, at update 6 --"]
 
 
@@ -40,7 +40,8 @@ def draws_again_after_failed_writes():
         assert enter("ADD reef") == "OK 8"
         assert becomes_true(2, lambda: "CLOSED   reef" in last_board(path))
         boat.terminate()
-        assert boat.communicate(timeout=10)[1].splitlines() == [CANT_DRAW] and boat.returncode == 0
+        assert boat.communicate(timeout=10)[1].splitlines() == [CANT_DRAW, STOPPED]
+        assert boat.returncode == 0
         signs = [line.split()[0] for line in last_board(path)]
         assert signs == ["CLOSED", "UNKNOWN", "CLOSED", "UNKNOWN", "--"]
 

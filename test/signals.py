@@ -15,12 +15,14 @@ import time
 from pathlib import Path
 from subprocess import PIPE
 
-from harbor import BOAT, STOPPED, heed_signals, running
+from harbor import BOAT, CANT_DRAW, STOPPED, heed_signals, running
 
 # These kill or freeze a program outright, or can't be caught in Stet.
 OUTRIGHT = "KILL STOP TTIN TTOU ABRT TRAP ILL BUS FPE SEGV SYS STKFLT".split()
 SIGNALS = signal.valid_signals() - {getattr(signal, f"SIG{name}", None) for name in OUTRIGHT}
-HARMLESS = {signal.SIGWINCH, signal.SIGCHLD, signal.SIGCONT, signal.SIGURG}
+
+# The boat runs on after these. In Stet, PIPE and XFSZ only ever show as a write that fails.
+HARMLESS = {getattr(signal, f"SIG{name}") for name in "WINCH CHLD CONT URG PIPE XFSZ".split()}
 OUTPUT = Path("boards")
 
 
@@ -52,11 +54,18 @@ def is_safe_after(number, feed):
         boat.wait()
 
 
+def stall(boat, connection):
+    """Gives the boat more to write than its pipe holds."""
+    room = fcntl.fcntl(boat.stdout, fcntl.F_SETPIPE_SZ, 4096)
+    for update in range(2, room // 100):
+        connection.sendall(f"UPDATE {update} area-{update} CLOSED {'x' * 200}\n".encode())
+
+
 def check_last_words(fate, feed):
     """Has a boat for each signal, whose output works, is stalled, is unread or is a full file."""
     with contextlib.ExitStack() as stack:
         boats = {}
-        for number in SIGNALS - HARMLESS - {signal.SIGXFSZ}:  # That one only makes a write fail.
+        for number in SIGNALS - HARMLESS:
             output = stack.enter_context(OUTPUT.open("w")) if fate == "full" else PIPE
             options = {"stdout": output, "stderr": PIPE, "preexec_fn": heed_signals, "text": True}
             boat = boats[number] = stack.enter_context(running(BOAT, process_group=0, **options))
@@ -70,18 +79,31 @@ def check_last_words(fate, feed):
             if fate == "unread":
                 boat.stdout.close()
             if fate == "stalled":
-                room = fcntl.fcntl(boat.stdout, fcntl.F_SETPIPE_SZ, 4096)
-                for update in range(2, room // 100):
-                    connection.sendall(f"UPDATE {update} area-{update} CLOSED {'x' * 200}\n".encode())
+                stall(boat, connection)
 
         time.sleep(0.2)
         for number, boat in boats.items():
             boat.send_signal(number)
+
+        last_words = f"{STOPPED}\n{CANT_DRAW}\n" if fate == "full" else f"{STOPPED}\n"
         for number, boat in boats.items():
             ending = (boat.wait(10), boat.stderr.read())
-            assert ending == (int(fate != "works"), f"{STOPPED}\n"), (fate, number, ending)
+            assert ending == (int(fate != "works"), last_words), (fate, number, ending)
             if fate == "works":
                 assert "UNKNOWN  samish" in boat.stdout.read()
+
+
+def check_second_ctrl_c(feed):
+    """That ends a boat at once, while it's still waiting to write its last board."""
+    options = {"stdout": PIPE, "stderr": PIPE, "preexec_fn": heed_signals, "text": True}
+    with running(BOAT, **options) as boat, feed.accept()[0] as connection:
+        connection.sendall(b"SNAPSHOT 1 1\nAREA samish OPEN\nHEARTBEAT 1 0\n")
+        assert any(line.startswith("-- current") for line in boat.stdout)
+        stall(boat, connection)
+        for _ in range(2):
+            time.sleep(0.7)
+            boat.send_signal(signal.SIGINT)
+        assert boat.wait(10) != 0 and boat.stderr.read() == f"{STOPPED}\n"
 
 
 with socket.create_server(("127.0.0.1", int(os.environ["PORT"]))) as feed:
@@ -90,3 +112,4 @@ with socket.create_server(("127.0.0.1", int(os.environ["PORT"]))) as feed:
         assert is_safe_after(number, feed), f"the board is wrong after: {signal.strsignal(number)}"
     for fate in ["works", "stalled", "unread", "full"]:
         check_last_words(fate, feed)
+    check_second_ctrl_c(feed)

@@ -32,6 +32,8 @@ fn Board.start(self) -> Text {
   if @is_on_alternate_screen { clear_terminal } else { to_alternate_screen + clear_terminal }
 }
 
+pub fn Board.say_stopped(edit self) { @output.say_stopped() }
+
 // Returns false if the crew may be left with a board that has something open.
 pub fn Board.take_down(edit self) -> Bool {
   if @output.is_terminal { return @output.write(to_normal_screen) is :written }

@@ -44,6 +44,9 @@ pub fn follow(server: settings.Peer, edit board: Board) {
     if not while_ticking(edit board, view, () => retries.wait()) { break }
   }
 
+  // This comes first, since a second Ctrl-C doesn't wait for the last board.
+  board.say_stopped()
+
   // Nothing is written once the task has been canceled.
   tasks.uncanceled(time_for_last_board, () => board.show(view, 0))
 }

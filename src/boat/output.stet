@@ -10,6 +10,7 @@ const ms_to_finish_after_cancel = 100
 pub type Output {
   pub readonly is_terminal: Bool,
   is_failing: Bool = false,
+  has_said_stopped: Bool = false,
   unfinished: List<u8> = [],  // This ends the board that was cut short, and goes before the next.
   size_at_cut: Int = 0,
 }
@@ -41,12 +42,15 @@ pub fn Output.write(edit self, text: Str) -> Outcome {
   bytes = concat([@unfinished, text])
   match Stdout.write_unbuffered(bytes, ms_to_finish_after_cancel) {
     :done => {
-      self = Output { is_terminal: @is_terminal }
+      self = Output { is_terminal: @is_terminal, has_said_stopped: @has_said_stopped }
       return :written
     }
     :canceled | :timed_out => return :not_begun
     :torn(count) => @note_cut(bytes, count)
-    :failed(:closed) => tasks.quit(1)
+    :failed(:closed) => {
+      @say_stopped()
+      tasks.quit(1)
+    }
     :failed(_) => {
       // A failed write doesn't say how far it got, but a file's size does.
       @size_at_cut = file_size()
@@ -58,6 +62,14 @@ pub fn Output.write(edit self, text: Str) -> Outcome {
   }
 
   :spoiled
+}
+
+// What went to a pipe or a file can't be taken back, and its reader may never show the last board.
+pub fn Output.say_stopped(edit self) {
+  if @is_terminal or @has_said_stopped { return }
+
+  Log.line("STOPPED: treat no area as open")
+  @has_said_stopped = true
 }
 
 // Keeps the rest of the line that was cut, since "OPEN     bay" may be the start of bay-2's, and
