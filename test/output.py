@@ -1,5 +1,5 @@
 #!/usr/bin/env python3
-"""Makes the built boat's writes fail in ways that a scene can't."""
+"""Makes the built boat's writes fail or lag in ways that a scene can't."""
 import contextlib
 import os
 import re
@@ -114,11 +114,31 @@ def has_the_last_word_after_ctrl_c_on_tee():
         assert STOPPED in seen.decode().rpartition("OPEN")[2], seen
 
 
+def keeps_up_on_a_slow_terminal():
+    """Scenes check what's on the screen. This checks that a real terminal's buffer doesn't fill."""
+    for index in range(17):
+        assert enter(f"ADD area-{index:02} heavy rain upstream").startswith("OK")
+
+    def read_slowly(seconds):
+        seen = b""
+        for _ in range(10 * seconds):
+            time.sleep(0.1)
+            seen += read_waiting(terminal, 24)
+        return seen
+
+    with on_a_terminal(BOAT) as terminal:
+        assert b"OPEN     bay" in read_slowly(15)
+        assert enter("IMPOSE algae bay") == "OK 24"
+        _, closure, after = read_slowly(9).partition(b"CLOSED   bay: algae")
+        assert closure and b"OPEN     bay" not in after
+
+
 for test in [
     draws_again_after_failed_writes,
     recovers_wherever_writes_stop,
     starts_afresh_in_a_file_that_was_emptied,
     has_the_last_word_after_ctrl_c_on_tee,
+    keeps_up_on_a_slow_terminal,
 ]:
     with fresh_server():
         test()

@@ -12,19 +12,23 @@ type Wheelhouse {
   boat: HostProcess,
   began: MonotonicTime,
   pane: Pane = Pane.new(80, 24, 10_000),
+  bytes_per_second: Size?,  // This is none for a terminal that takes all that it's sent.
   bytes_seen: Size = 0,
+  last_look: MonotonicTime,
   number: Size = 0,
 }
 
 fn name_of(index: Int) -> Name { Name("area-{index.zero_pad(2)}") }
 
-fn with_terminal(statuses: [Status], scene: fn(edit Wheelhouse)) {
+fn with_terminal(statuses: [Status], bytes_per_second: Size? = none, scene: fn(edit Wheelhouse)) {
   scenarios.run(main.main, autostart: false, () => {
     listen_at("feed", 9000)
     began = Clock.monotonic()
     var house = Wheelhouse {
       boat: start_command("--server 127.0.0.1:9000", has_terminal: true),
       began,
+      bytes_per_second,
+      last_look: began,
     }
 
     wait(100ms)
@@ -56,8 +60,12 @@ fn Wheelhouse.pass(edit self, seconds: Int) {
 fn Wheelhouse.look_after(edit self, pause: Duration) {
   wait(pause)
   output = @boat.terminal_output()
-  _ = @pane.push(output.bytes[@bytes_seen..])
-  @bytes_seen = output.size
+  elapsed = Clock.monotonic() - @last_look
+  most = @bytes_per_second.map(rate => rate * elapsed.ms() / 1000) else output.size
+  taken = output.bytes[@bytes_seen..].first_items(most)
+  _ = @pane.push(taken)
+  @bytes_seen += taken.size
+  @last_look += elapsed
 }
 
 // Returns the lines from that row to the bottom of the screen. Row 0 is the oldest to scroll off.
@@ -199,5 +207,22 @@ test "pages say how many there are, and turn every five seconds" {
     house.pass(1)
     expect house.screen().count(line => line.starts_with("OPEN")) == 22
     expect not house.screen().any(line => line.starts_with("page"))
+  })
+}
+
+const rained_on = Status.closed("heavy rain upstream")
+
+test "a closure shows within ten seconds on a terminal that takes 240 bytes a second" {
+  with_terminal(List.filled(3, Status.open) + List.filled(17, rained_on), 240, house => {
+    house.pass(each(60, 600))
+    house.announce(0, :closed("algae"))
+    house.pass(9)
+    screen = house.screen()
+    expect screen[..3] == ["CLOSED   area-00: algae", "OPEN     area-01", "OPEN     area-02"]
+    for index in 3..20 {
+      expect screen[index] == "CLOSED   {name_of(index)}: heavy rain upstream"
+    }
+
+    expect not screen.has("OPEN     area-00")
   })
 }
