@@ -157,6 +157,16 @@ type WideCharacters = Int where 0 <= it <= 30  // Each takes two columns.
 type Sample = open | closed(Letters, WideCharacters)
 type Samples = List<Sample> where it.size <= 40
 
+fn Sample.status(self) -> Status {
+  :closed(letters, wide) = self else return :open
+  :closed(Reason("x".repeat(letters) + "貝".repeat(wide)))
+}
+
+fn line_for(area: Name, status: Status, has_feed: Bool) -> Text {
+  :closed(reason) = status else return "{if has_feed { "OPEN   " } else { "UNKNOWN" }}  {area}"
+  "CLOSED   {area}{if reason.is_empty() { "" } else { ": " }}{reason}"
+}
+
 // These are the smallest that have room for the longest line, as well as the heading and a problem.
 type RoomyColumns = Columns where it >= 40
 type RoomyRows = Rows where it >= 14
@@ -167,18 +177,8 @@ test "every area's whole line comes into sight, and the heading never leaves it"
   rows: RoomyRows,
   has_feed: Bool,
 ) {
-  var statuses = List<Status>(), unseen = List<Text>()
-  for index, sample in samples {
-    if sample is :closed(letters, wide) {
-      reason = "x".repeat(letters) + "貝".repeat(wide)
-      statuses.push(:closed(Reason(reason)))
-      unseen.push("CLOSED   {name_of(index)}{if reason.is_empty() { "" } else { ": " }}{reason}")
-    } else {
-      statuses.push(:open)
-      unseen.push("{if has_feed { "OPEN   " } else { "UNKNOWN" }}  {name_of(index)}")
-    }
-  }
-
+  statuses = samples.map(sample => sample.status())
+  var unseen = List.filled_by(samples.size, i => line_for(name_of(i), statuses[i], has_feed))
   with_terminal(statuses, house => {
     house.resize(columns, rows)
     if not has_feed { scenarios.close("feed") }
@@ -224,5 +224,107 @@ test "a closure shows within ten seconds on a terminal that takes 240 bytes a se
     }
 
     expect not screen.has("OPEN     area-00")
+  })
+}
+
+type Event = toggle(u8) | toggle_all | quiet_minute
+type Events = List<Event> where it.size <= 5
+
+// Returns the fewest bytes a second that README.md allows on a terminal of 24 by 80.
+fn slowest_allowed(count: AreaCount, line_size: Size) -> Size {
+  per_page = 21 / line_size.ceil_div(80)
+  page_size = min(count, per_page) * (line_size + 1) + 50
+  max(240, page_size / if count <= per_page { 4 } else { 2 })
+}
+
+// Lets ten seconds go by, in which the terminal has to take all that it had been sent before.
+fn Wheelhouse.expect_to_catch_up(edit self, has_feed: Bool = true) {
+  sent = @boat.terminal_output().size
+  for _ in 0..10 {
+    if has_feed { @pass(1) } else { @look_after(1s) }
+  }
+
+  expect @bytes_seen >= sent
+}
+
+test "a terminal that's as slow as README.md allows is never ten seconds behind" (
+  count: AreaCount,
+  letters: Letters,
+  events: Events,
+) {
+  closed = Status.closed(Reason("x".repeat(letters)))
+  rate = slowest_allowed(count, "CLOSED   area-00: ".size + letters)
+  with_terminal(List.filled(count, closed), rate, house => {
+    var is_open = List.filled(count, false)
+    for event in events + [:quiet_minute] {
+      for index in 0..count {
+        if event is :toggle_all or (event is :toggle(pick) and Int(pick) % count == index) {
+          is_open[index] = not is_open[index]
+          house.announce(index, if is_open[index] { :open } else { closed })
+        }
+      }
+
+      for _ in 0..if event is :quiet_minute { 6 } else { 1 } { house.expect_to_catch_up() }
+    }
+
+    scenarios.close("feed")
+    for _ in 0..6 { house.expect_to_catch_up(has_feed: false) }
+  })
+}
+
+type Change = set(u8, Sample) | resize(RoomyColumns, RoomyRows) | wait_for_next_page | outage
+type Changes = List<Change> where it.size <= 8
+
+// Checks that the screen has one page of the board, and nothing that's left from an earlier one.
+fn Wheelhouse.expect_board(self, areas: Map<Name, Status>, has_feed: Bool = true) {
+  expected = areas.keys().sorted().map(area => line_for(area, areas[area], has_feed))
+  var lines = @screen().filter(line => not line.is_empty())
+  if not has_feed {
+    expect lines.pop() is some(problem) and problem.starts_with("no feed: ")
+  }
+
+  is_paged = lines.last() is some(label) and label.starts_with("page ")
+  if is_paged { _ = lines.pop() }
+
+  heading = lines.pop() else ""
+  condition = if has_feed { "current, at update {@number}" } else { "NOT CURRENT: not connected" }
+  expect [0s, 1s].any(age => heading == "-- {condition} --  {"{Clock.now() - age}"[..19]}Z")
+
+  first = if is_paged { expected.find(lines[0]) else 0 } else { 0 }
+  expect lines == if is_paged { expected[first..].first_items(lines.size) } else { expected[..] }
+}
+
+test "after any changes, the screen has just what a fresh one would" (
+  samples: Samples,
+  changes: Changes,
+) {
+  statuses = samples.map(sample => sample.status())
+  with_terminal(statuses, house => {
+    var areas = Map<Name, Status>()
+    for index, status in statuses { areas[name_of(index)] = status }
+    for change in changes {
+      match change {
+        :set(pick, sample) => {
+          // A name past those in the snapshot is added, sometimes between two others.
+          index = Int(pick) % (samples.size + 5)
+          areas[name_of(index)] = sample.status()
+          house.announce(index, sample.status())
+        }
+        :resize(columns, rows) => house.resize(columns, rows)
+        :wait_for_next_page => house.pass(4)
+        :outage => {
+          scenarios.close("feed")
+          house.look_after(3s)
+          house.expect_board(areas, has_feed: false)
+          listen_at("feed", 9000)
+          house.began = Clock.monotonic()
+          snapshot = Snapshot { number: house.number, areas }
+          expect not write_bytes("feed", snapshot.lines(), 11s).is_closed()
+        }
+      }
+
+      house.pass(1)
+      house.expect_board(areas)
+    }
   })
 }
