@@ -72,6 +72,12 @@
   machine's date. It also does so once a slow clock at the server has lost 15 seconds on one connection.
 - On a terminal, the board has the whole screen, leaves nothing in the scrollback, and is taken away
   when the client ends. After a client is killed outright, `reset` brings the usual screen back.
+- A terminal is sent only the lines that have changed, and why there's no feed is one of them. It gets
+  a whole board after a resize or a failed write, at each new page, and each second if it's too small
+  for the page. A line is given rows by its bytes, so a long one that isn't ASCII may leave one blank.
+- Typing or other output may move or spoil the board. So a whole one is also drawn once an OPEN line has
+  gone, though not within 10 seconds of the last. After those 10 seconds, one more row is drawn again
+  at each tick, which puts a quiet screen of 24 rows right within 35 seconds.
 - A signal ends the client, even Ctrl-Z, and leaves nothing shown as open. One that's killed outright
   or frozen, as by Ctrl-S, can't redraw, so on a terminal the board's time ticks each second.
 - The client says `CAN'T DRAW` once for each run of failed writes, and tries again each second. In a

@@ -2,13 +2,11 @@
 import unix
 import /share/areas { Name, has_no_line_break }
 import /share/wire { Millis }
+import ./display { Display, Frame, to_normal_screen }
 import ./output { Output }
 import ./pages { Page, Screen }
 import ./view { Sign, View }
 
-const clear_terminal = "\u{1b}[H\u{1b}[J"
-const to_alternate_screen = "\u{1b}[?1049h"
-const to_normal_screen = "\u{1b}[?1049l"
 const max_heading_size = 66  // This includes the time.
 
 pub type Board {
@@ -17,19 +15,13 @@ pub type Board {
   started: MonotonicTime,
   shown: Text = "",         // This is empty if there's no telling what the crew sees.
   is_behind: Bool = false,  // The latest board hasn't been written.
-  is_on_alternate_screen: Bool = false,
-  problem: LogLine? = none,  // This is logged again after each redraw that wipes it.
+  display: Display,
+  problem: LogLine? = none,  // This is drawn below a terminal's board.
 }
 
 pub fn Board.new(take chosen: List<Name>) -> Board {
-  Board { chosen, output: Output.new(), started: Clock.monotonic() }
-}
-
-// A terminal's normal screen keeps what scrolls off it, where an old board would go on saying OPEN.
-// So boards are drawn on its alternate screen, which keeps nothing.
-fn Board.start(self) -> Text {
-  if not @output.is_terminal { return "" }
-  if @is_on_alternate_screen { clear_terminal } else { to_alternate_screen + clear_terminal }
+  now = Clock.monotonic()
+  Board { chosen, output: Output.new(), started: now, display: Display.new(now) }
 }
 
 pub fn Board.say_stopped(edit self) { @output.say_stopped() }
@@ -40,55 +32,80 @@ pub fn Board.take_down(edit self) -> Bool {
   not @is_behind
 }
 
-// A pipe gets a new board at each change. A terminal's is redrawn every time, so that its clock
-// shows the crew if the program has frozen.
+// A pipe gets a new board at each change. A terminal's is brought up to date every time, so that
+// its clock shows the crew if the program has frozen.
 pub fn Board.show(edit self, view: View, now: Millis) {
   // It prints this view's board and the time, unless that's the board that it printed last.
   claim @chosen == old @chosen
   claim last Board.page returned page
     and (Output.write called or old @shown == render(view, page.areas, now))
     and (old @output.is_terminal or page.areas == listed(view, @chosen))
-  claim before Output.write(_, printed) {
-    last Board.page returned page
-      and any Clock.now returned date {
-        printed
-          == (old self).start()
-            + render(view, page.areas, now)
-            + time_words(date)
-            + page.label()
-            + "\n"
-      }
+  claim before Output.write(_, sent) {
+    if old @output.is_terminal {
+      last Frame.new returned frame and last Display.draw(_, frame, _) returned sent
+    } else {
+      is_board(sent, view, now, "")
+    }
+  }
+
+  claim before Frame.new(_, _, text) {
+    last Board.problem_line returned problem and is_board(text, view, now, problem)
   }
 
   // A board doesn't count as shown unless the system says that all of it was written.
   claim not (last Output.write returned :written)
     or (last Board.page returned page and @shown == render(view, page.areas, now))
   claim last Output.write returned :written
-    or @shown == if last Output.write returned :spoiled { "" } else { old @shown }
+    or if last Output.write returned :spoiled {
+      @shown == "" and @display.drawn is none
+    } else {
+      @shown == old @shown and @display == old @display
+    }
 
-  page = @page(view, now)
+  if view.trouble is not :disconnected { @problem = none }
+
+  terminal = if @output.is_terminal { some(Screen.measure()) } else { none }
+  page = @page(view, now, terminal)
   text = render(view, page.areas, now)
   @is_behind = text != @shown
   if not @is_behind and not @output.is_terminal { return }
 
-  outcome = @output.write("{@start()}{text}{time_words(Clock.now())}{page.label()}\n")
-  if outcome is :spoiled { @shown = "" }
-  if outcome is not :written { return }
+  var sent = "{text}{time_words(Clock.now())}{page.label()}\n"
+  var next_display = copy @display
+  if terminal is some(screen) {
+    frame = Frame(screen, page.number, sent + @problem_line())
+    sent = next_display.draw(frame, Clock.monotonic())
+  }
 
-  @shown = text
-  @is_behind = false
-  @is_on_alternate_screen = @output.is_terminal
-  if view.trouble is not :disconnected { @problem = none }
-  if @problem is some(problem) { Log.line(problem) }
+  match @output.write(sent) {
+    :written => {
+      @shown = text
+      @is_behind = false
+      @display = next_display
+    }
+    :spoiled => {
+      @shown = ""
+      @display.forget()
+    }
+    :not_begun => {}
+  }
 }
 
+spec fn is_board(text: [u8], view: View, now: Millis, footer: [u8]) -> Bool {
+  last Board.page returned page
+    and any Clock.now returned date {
+      text == render(view, page.areas, now) + time_words(date) + page.label() + "\n" + footer
+    }
+}
+
+fn Board.problem_line(self) -> Text { @problem.map(problem => "{problem}\n") else "" }
+
 // Returns the areas to draw now. A pipe gets them all.
-fn Board.page(self, view: View, now: Millis) -> Page {
+fn Board.page(self, view: View, now: Millis, terminal: Screen?) -> Page {
   areas = listed(view, @chosen)
-  if not @output.is_terminal { return Page { areas } }
+  screen = terminal else return Page { areas }
 
   // Below the areas come the heading, the page's label, any problem and the cursor.
-  screen = Screen.measure()
   problem_size = @problem.map(problem => "{problem}".size) else 0
   room = screen.rows - screen.height_of(max_heading_size) - screen.height_of(problem_size) - 2
   pages.page_at(
@@ -107,10 +124,13 @@ fn listed(view: View, chosen: [Name]) -> List<Name> {
   if chosen.is_empty() { view.areas.keys().sorted() } else { copy chosen }
 }
 
-// Logs why there's no feed. On a terminal, that stays below the board until there is one.
+// Says why there's no feed. On a terminal, that's drawn below the board until there is one.
 pub fn Board.report(edit self, take problem: LogLine) {
-  Log.line(problem)
-  if @output.is_terminal and Terminal.is_terminal(:error) { @problem = problem }
+  if @output.is_terminal and Terminal.is_terminal(:error) {
+    @problem = problem
+  } else {
+    Log.line(problem)
+  }
 }
 
 // This leaves out the fraction of a second.

@@ -1,4 +1,5 @@
 // What the crew can see on a terminal, which an emulator works out from the real boat's output.
+import sim
 import extra/tui { Pane }
 import server/scenarios { HostProcess, listen_at, start_command, wait, write_bytes }
 import /share/areas { Notice, Reason, Status }
@@ -44,9 +45,12 @@ fn with_terminal(statuses: [Status], bytes_per_second: Size? = none, scene: fn(e
 // This takes a tenth of a second.
 fn send(text: Str) { expect not write_bytes("feed", text, 100ms).is_closed() }
 
-fn Wheelhouse.announce(edit self, index: Int, status: Status) {
+fn Wheelhouse.announce(edit self, index: Int, status: Status) { send(@update(index, status)) }
+
+// Returns the feed's next line.
+fn Wheelhouse.update(edit self, index: Int, status: Status) -> Text {
   @number += 1
-  send(Message.update(@number, Notice { area: name_of(index), status }).line())
+  Message.update(@number, Notice { area: name_of(index), status }).line()
 }
 
 // Lets some seconds go by, each with a heartbeat.
@@ -79,6 +83,18 @@ fn Wheelhouse.lines_from(self, first: Size) -> List<Text> {
 }
 
 fn Wheelhouse.screen(self) -> List<Text> { @lines_from(@pane.lines_scrolled) }
+
+test "a terminal's board shows each second, even with no heartbeat" {
+  with_terminal([:closed("spill"), :open], house => {
+    house.look_after(500ms)  // This is halfway between two ticks.
+    for second in 1..=18 {
+      heading = "-- current, at update 0 --  2027-03-01T09:00:{second.zero_pad(2)}Z"
+      lines = house.screen().filter(line => not line.is_empty())
+      expect lines == ["CLOSED   area-00: spill", "OPEN     area-01", heading]
+      house.look_after(1s)
+    }
+  })
+}
 
 test "scrolling back doesn't find a closed area shown as open" {
   with_terminal(List.filled(40, Status.open), house => {
@@ -227,6 +243,19 @@ test "a closure shows within ten seconds on a terminal that takes 240 bytes a se
   })
 }
 
+test "and it does so after a minute with an update each second" {
+  with_terminal(List.filled(3, Status.open) + List.filled(17, rained_on), 240, house => {
+    for second in 0..60 {
+      house.announce(19, if second % 2 == 0 { :open } else { rained_on })
+      house.pass(1)
+    }
+
+    house.announce(0, :closed("algae"))
+    house.pass(9)
+    expect house.screen()[0] == "CLOSED   area-00: algae"
+  })
+}
+
 type Event = toggle(u8) | toggle_all | quiet_minute
 type Events = List<Event> where it.size <= 5
 
@@ -257,13 +286,15 @@ test "a terminal that's as slow as README.md allows is never ten seconds behind"
   with_terminal(List.filled(count, closed), rate, house => {
     var is_open = List.filled(count, false)
     for event in events + [:quiet_minute] {
+      var updates = ""  // Those of one command are sent together.
       for index in 0..count {
         if event is :toggle_all or (event is :toggle(pick) and Int(pick) % count == index) {
           is_open[index] = not is_open[index]
-          house.announce(index, if is_open[index] { :open } else { closed })
+          updates.add(house.update(index, if is_open[index] { :open } else { closed }))
         }
       }
 
+      if not updates.is_empty() { send(updates) }
       for _ in 0..if event is :quiet_minute { 6 } else { 1 } { house.expect_to_catch_up() }
     }
 
@@ -298,6 +329,7 @@ test "after any changes, the screen has just what a fresh one would" (
   samples: Samples,
   changes: Changes,
 ) {
+  sim.set_max_delay(0ms)  // Or a tick may come just after the look that checks its time.
   statuses = samples.map(sample => sample.status())
   with_terminal(statuses, house => {
     var areas = Map<Name, Status>()
@@ -326,5 +358,29 @@ test "after any changes, the screen has just what a fresh one would" (
       house.pass(1)
       house.expect_board(areas)
     }
+  })
+}
+
+type Seconds = Int where 0 <= it <= 12
+
+test "a board that was scrolled or typed over loses a closed area's OPEN, and comes right" (
+  enters: Seconds,
+  pause: Seconds,
+  has_closure: Bool,
+) {
+  sim.set_max_delay(0ms)
+  with_terminal(List.filled(20, Status.open), house => {
+    var areas = Map.of(List.filled_by(20, index => name_of(index)), area => (area, Status.open))
+    house.pass(pause)
+    _ = house.pane.push("hello\r\n".repeat(enters))
+    if has_closure {
+      areas[name_of(15)] = :closed("algae")
+      house.announce(15, :closed("algae"))
+      house.pass(10 - min(pause, 9))
+      expect not house.screen().has("OPEN     area-15")
+    }
+
+    house.pass(35)
+    house.expect_board(areas)
   })
 }

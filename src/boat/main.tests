@@ -152,19 +152,7 @@ test "a boat whose reader has gone says that it has stopped, and fails" {
   })
 }
 
-test "a terminal's board is redrawn each second, with the time" {
-  scenarios.run(main, autostart: false, () => {
-    listen_at("feed", 9000)
-    boat = start_command("--server 127.0.0.1:9000", has_terminal: true)
-    wait(100ms)
-    expect not serve("{snapshot}HEARTBEAT 7 0\n")
-    wait(3s)
-    screen = boat.terminal_output().replace("\r", "")
-    expect screen.ends_with("\u{1b}[H\u{1b}[J{current}  2027-03-01T09:00:03Z\n\n")
-  })
-}
-
-test "its time also ticks while the server refuses it, or sends no snapshot" {
+test "a terminal's time ticks while the server refuses it, or sends no snapshot" {
   scenarios.run(main, autostart: false, () => {
     if each(true, false) { listen_at("feed", 9000) }
     boat = start_command("--server 127.0.0.1:9000", has_terminal: true)

@@ -30,10 +30,11 @@ pub fn Output.write(edit self, text: Str) -> Outcome {
   claim (result is :written) == (last Stdout.write_unbuffered returned :done)
 
   // It warns when writes start to fail, and not again until one has worked.
+  claim before Log.line(_) { last Stdout.write_unbuffered returned :failed(_) }
   claim if last Stdout.write_unbuffered returned :failed(_) {
-    @is_failing and (Log.line called) == not old @is_failing
+    @is_failing and (warn called) == not old @is_failing
   } else {
-    Log.line never called and @is_failing == (old @is_failing and result is not :written)
+    @is_failing == (old @is_failing and result is not :written)
   }
 
   size_before = file_size()
@@ -55,7 +56,7 @@ pub fn Output.write(edit self, text: Str) -> Outcome {
       // A failed write doesn't say how far it got, but a file's size does.
       @size_at_cut = file_size()
       @note_cut(bytes, @size_at_cut - size_before)
-      if not @is_failing { Log.line("CAN'T DRAW: treat no area as open") }
+      if not @is_failing { warn() }
       @is_failing = true
     }
     :malformed => {}
@@ -63,6 +64,8 @@ pub fn Output.write(edit self, text: Str) -> Outcome {
 
   :spoiled
 }
+
+fn warn() { Log.line("CAN'T DRAW: treat no area as open") }
 
 // What went to a pipe or a file can't be taken back, and its reader may never show the last board.
 pub fn Output.say_stopped(edit self) {
