@@ -1,10 +1,5 @@
 # Notes
 
-## Open questions
-- Should `IMPOSE cause ALL` close the other areas when one already has 8 causes? The ticket says that it
-  closes every area, and doesn't lift that limit. By rule 9 it's refused whole, with `too_many_causes`
-  and the first such area, so nobody takes a coast with a hole in it for closed.
-
 ## Rules that must always hold
 1. My boat shows an area as open only if it has every update since its snapshot, and they leave it open.
 2. My boat shows an area as open only if it has heard a recent heartbeat. One that was held up on the
@@ -36,7 +31,8 @@
   that stays closed, in the order in which they're first named.
 - `ALL`, in capitals and alone, may stand for the names in IMPOSE and LIFT. IMPOSE then acts on every
   area that there is when its turn comes, and LIFT on each where the cause stands, in byte order of
-  name. It's refused if there's no such area, and the cause `general` is a `bad_cause` with it.
+  name. It's refused if there's no such area, and the cause `general` is a `bad_cause` with it. IMPOSE
+  is refused whole if one area has no room for the cause.
 - A refused IMPOSE, LIFT or LIST changes nothing and keeps the connection. A bad cause comes first, then
   a bad name, too many names and a bad reason, then the first area that's at fault, and last of all
   `reason_is_area` or `unsaved_closure`.
@@ -78,8 +74,9 @@
 - Typing or other output may move or spoil the board. So a whole one is also drawn once an OPEN line has
   gone, though not within 10 seconds of the last. After those 10 seconds, one more row is drawn again
   at each tick, which puts a quiet screen of 24 rows right within 35 seconds.
-- A signal ends the client, even Ctrl-Z, and leaves nothing shown as open. One that's killed outright
-  or frozen, as by Ctrl-S, can't redraw, so on a terminal the board's time ticks each second.
+- A signal ends the client, even Ctrl-Z, and leaves nothing shown as open if it can still write. One
+  that's killed outright or frozen, as by Ctrl-S, can't redraw, so on a terminal the board's time ticks
+  each second.
 - The client says `CAN'T DRAW` once for each run of failed writes, and tries again each second. In a
   file, it first finishes any line that was cut short, and adds a blank line. It reads the size of
   /dev/stdout to find the cut.
