@@ -1,10 +1,8 @@
 // The commands for causes, as an official and a boat see them.
 import tasks
-import server/scenarios {
-  checkpoint, host, kill, power_loss, set_disk_fault, start, wait, write_bytes,
-}
+import server/scenarios { checkpoint, kill, power_loss, set_disk_fault, start, wait, write_bytes }
 import ./scenes {
-  enter, news_for, next_second, send, set_up_open_areas, sign_in, sign_in_as_bo, with_server,
+  enter, news_for, next_second, send, set_up_open_areas, sign_in, launch_boat, receive, with_server,
 }
 
 with scenarios
@@ -20,8 +18,8 @@ fn with_open_areas(scene: fn()) {
 
 test "IMPOSE makes one update for each area in the order named, which a boat shows" {
   with_open_areas(() => {
-    sign_in_as_bo()
-    boat = host("boat").start_command("--server server:8090", program: "boat")
+    sign_in("bo")
+    boat = launch_boat("boat")
     expect enter("IMPOSE algae bay domoic acid") == "OK 7"
     expect enter("IMPOSE rain cove,bay,cove 2 inches", "bo") == "OK 9"
     expect news_for("feed") == [
@@ -35,7 +33,7 @@ test "IMPOSE makes one update for each area in the order named, which a boat sho
 
 test "imposing a cause again replaces only its reason, and a restart keeps it all" {
   with_open_areas(() => {
-    sign_in_as_bo()
+    sign_in("bo")
     algae_at = next_second()
     expect enter("IMPOSE algae bay domoic acid") == "OK 7"
     rain_at = next_second()
@@ -218,7 +216,7 @@ test "whatever fails, a command takes effect in all of its areas or in none" {
       ("IMPOSE algae ALL", "CLOSED algae; rain"),
       ("LIFT rain ALL", "OPEN"),
     )
-    (reply, heard) = simulate(() => (enter(command), send("feed", "")))
+    (reply, heard) = simulate(() => (enter(command), receive("feed")))
 
     power_loss()
     start([])
@@ -239,7 +237,7 @@ test "whatever fails, a command takes effect in all of its areas or in none" {
 
 test "IMPOSE of ALL closes each area that there is, and none that's added later" {
   with_open_areas(() => {
-    boat = host("boat").start_command("--server server:8090", program: "boat")
+    boat = launch_boat("boat")
     expect enter("IMPOSE algae bay domoic acid") == "OK 7"
     expect enter("IMPOSE storm ALL gale") == "OK 10"
     expect news_for("feed")[1..] == [
@@ -315,7 +313,7 @@ test "IMPOSE of ALL is refused whole if an area has no room for its cause" {
 
 test "an area that's added during an IMPOSE of ALL is closed by it if it has the lower number" {
   with_open_areas(() => {
-    sign_in_as_bo()
+    sign_in("bo")
     set_disk_fault(:slow(1s))
     (added, imposed) = simulate(
       only: [],
@@ -342,7 +340,7 @@ test "a reason that only names areas is refused, after any other refusal" {
     expect enter("CLOSE reef cove") == "ERR no_such_area"
     expect enter("LIST") == "OK 0" and news_for("feed") == []
     wait(5s)
-    expect send("feed", "").starts_with("HEARTBEAT 6 ")
+    expect receive("feed").starts_with("HEARTBEAT 6 ")
 
     for i in 1..=8 { expect enter("IMPOSE c{i} spit") == "OK {6 + i}" }
     expect enter("IMPOSE storm ALL cove") == "ERR too_many_causes spit"

@@ -2,9 +2,11 @@ import tasks
 import server/scenarios {
   checkpoint, connect_to, power_loss, set_disk_fault, start, wait, write_bytes,
 }
-import ./scenes { enter, second_token, send, set_up_areas, sign_in, token, with_server }
+import ./scenes { enter, receive, send, set_up_areas, sign_in, token_of, with_server }
 
 with scenarios
+
+const anns_token: Text = token_of("ann")
 
 test "each notice gets the next number, and is logged with its official's name" {
   with_server(() => {
@@ -14,7 +16,7 @@ test "each notice gets the next number, and is logged with its official's name" 
     expect enter("REOPEN samish") == "OK 2"
     expect enter("CLOSE samish heavy rain") == "OK 3"
     expect since.log_lines().any(line => line.contains("notice 3 by") and line.contains("ann"))
-    expect not since.was_logged(token)
+    expect not since.was_logged(anns_token)
   })
 }
 
@@ -49,7 +51,7 @@ test "a line that isn't a command ends the connection" {
 test "only an official can enter a notice" {
   with_server(() => {
     connect_to("stranger", 7001)
-    greeting = each("", "TOKEN \n", "TOKEN ann\n", "TOKEN {token}x\n", "{token}\n")
+    greeting = each("", "TOKEN \n", "TOKEN ann\n", "TOKEN {anns_token}x\n", "{anns_token}\n")
     reply = write_bytes("stranger", "{greeting}ADD samish\nADD samish\n", 1s)
     expect reply.bytes() == "ERR denied\n" and reply.is_closed()
 
@@ -69,8 +71,7 @@ test "nor can anyone else list the closures" {
 test "a notice is logged under the name whose token was used" {
   with_server(() => {
     sign_in("ann")
-    connect_to("dee", 7001)
-    expect send("dee", "TOKEN {second_token}\n") == "OK\n"
+    sign_in("dee")
     since = checkpoint()
     expect enter("ADD samish", "dee") == "OK 1"
     expect since.was_logged("dee") and not since.was_logged("ann")
@@ -83,11 +84,14 @@ test "no token turns up in a reply, the feed, the log or the data, even if it's 
     set_up_areas()
     connect_to("stranger", 7001)
     heard = [
-      send("stranger", each("TOKEN {token}x\n", "TOKEN {token[..19]}\n", "TOKN {token}\n")),
-      send("boat", ""),
-      enter("TOKEN {token}"),
+      send(
+        "stranger",
+        each("TOKEN {anns_token}x\n", "TOKEN {anns_token[..19]}\n", "TOKN {anns_token}\n"),
+      ),
+      receive("boat"),
+      enter("TOKEN {anns_token}"),
     ]
-    for secret in [token[..19], second_token] {
+    for secret in [anns_token[..19], token_of("dee")] {
       expect heard.all(text => not text.contains(secret)) and not since.was_logged(secret)
       expect scenarios.count_files_containing(secret) == 0
     }
@@ -109,9 +113,9 @@ test "officials who act at once get different numbers, and only one adds an area
 
 test "the desk has 64 places, and an official who's idle for 15 minutes gives one up" {
   with_server(() => {
-    for i in 0..64 { sign_in("official-{i}") }
+    for i in 0..64 { sign_in("ann", connection: "official-{i}") }
     connect_to("late", 7001)
-    reply = write_bytes("late", "TOKEN {token}\n", 10s)
+    reply = write_bytes("late", "TOKEN {anns_token}\n", 10s)
     expect reply.bytes() == "ERR busy\n" and reply.is_closed()
 
     wait(14m)
@@ -119,7 +123,7 @@ test "the desk has 64 places, and an official who's idle for 15 minutes gives on
     wait(1m)
     expect write_bytes("official-1", "", 1s).is_closed()
     expect enter("REOPEN samish", "official-0") == "OK 2"
-    sign_in("later")
+    sign_in("ann", connection: "later")
   })
 }
 

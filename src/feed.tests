@@ -1,16 +1,11 @@
 import tasks
 import server/scenarios { checkpoint, send_sigterm, wait, write_bytes }
-import ./scenes { enter, send, set_up_areas, sign_in, with_server }
+import ./scenes {
+  enter, news_for, receive, send, set_up_areas, sign_in, token_of, with_server, without_heartbeats,
+}
 import ./state { kept_notices }
 
 with scenarios
-
-// Connects if need be, and returns what the boat has been sent since the last call.
-fn receive(boat: Str) -> Text { send(boat, "") }
-
-fn without_heartbeats(text: Str) -> List<Text> {
-  text.lines().filter(line => not line.starts_with("HEARTBEAT")).map(line => "{line}")
-}
 
 test "a boat gets a snapshot, a heartbeat, and then each update" {
   with_server(() => {
@@ -64,7 +59,7 @@ fn flood(first: Int, hundreds: Int) {
   for round in 0..hundreds {
     start = first + 100 * round
     expect send("ann", "CLOSE samish {reason}\n".repeat(100)).ends_with("OK {start + 99}\n")
-    expect without_heartbeats(receive("prompt"))
+    expect news_for("prompt")
       == List.filled_by(100, i => "UPDATE {start + i} samish CLOSED {reason}")
   }
 }
@@ -75,7 +70,7 @@ test "a stalled boat holds up nobody, and catches up if it can" {
     for boat in ["stalled", "prompt"] { expect receive(boat).starts_with("SNAPSHOT 3") }
     flood(4, hundreds: 21)  // That's more than one for each of the most areas.
 
-    lines = without_heartbeats(receive("stalled"))
+    lines = news_for("stalled")
     expect lines.size == 2_100
     for i, line in lines { expect line.starts_with("UPDATE {4 + i} ") }
   })
@@ -112,14 +107,14 @@ test "a boat is disconnected once nothing could be written to it for thirty seco
     expect reply.is_closed() == is_dropped
     expect reply.bytes().contains("UPDATE 403 ") == not is_dropped
     expect enter("REOPEN samish") == "OK 404"
-    expect without_heartbeats(receive("prompt")) == ["UPDATE 404 samish OPEN"]
+    expect news_for("prompt") == ["UPDATE 404 samish OPEN"]
   })
 }
 
 test "the feed takes no commands" {
   with_server(() => {
     set_up_areas()
-    expect write_bytes("boat", "TOKEN {scenes.token}\nREOPEN drayton\n", 1s).is_closed()
+    expect write_bytes("boat", "TOKEN {token_of("ann")}\nREOPEN drayton\n", 1s).is_closed()
     expect receive("other").starts_with("SNAPSHOT 3 2\nAREA drayton CLOSED")
   })
 }
@@ -130,7 +125,7 @@ test "whatever fails, a closure that was confirmed or sent to a boat is kept" {
     expect receive("before").starts_with("SNAPSHOT 3")
     (reply, heard) = simulate(() => (enter("CLOSE samish"), receive("before")))
 
-    after = without_heartbeats(receive("after"))
+    after = news_for("after")
     if after[0] == "SNAPSHOT 4 2" {
       expect after[2] == "AREA samish CLOSED" and reply != "ERR not_saved"
     } else {

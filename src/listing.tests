@@ -1,12 +1,12 @@
 import server/scenarios { kill, set_disk_fault, start, wait, write_bytes }
-import ./scenes { next_second, enter, send, set_up_areas, sign_in, sign_in_as_bo, with_server }
+import ./scenes { next_second, enter, send, set_up_areas, sign_in, with_server }
 
 with scenarios
 
 test "LIST says who closed each area and when, in byte order, even after a restart" {
   with_server(() => {
     sign_in("ann")
-    sign_in_as_bo()
+    sign_in("bo")
     expect enter("LIST") == "OK 0"
 
     first = next_second()
@@ -44,7 +44,7 @@ test "a LIST that's refused keeps the connection, unless it has extra parts" {
 test "LIST is answered while another official's save hangs" {
   with_server(() => {
     set_up_areas()
-    sign_in_as_bo()
+    sign_in("bo")
     set_disk_fault(:slow(1m))
     expect send("ann", "CLOSE samish\n", 5s) == ""
     expect enter("LIST samish", "bo") == "OK 0"

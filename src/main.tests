@@ -5,14 +5,11 @@ import server/scenarios {
   set_disk_fault, start, wait,
 }
 import ./scenes {
-  enter, news_for, next_second, send, set_up_areas, set_up_open_areas, sign_in, token, with_server,
+  enter, news_for, next_second, send, set_up_areas, set_up_open_areas, sign_in, token_of,
+  with_server, launch_boat, receive,
 }
 
 with scenarios
-
-fn launch(machine: Str) -> HostProcess {
-  host(machine).start_command("--server server:8090 samish", program: "boat")
-}
 
 // Returns each thing that the boat has shown for samish, in order.
 fn signs(boat: HostProcess) -> List<Text> {
@@ -28,7 +25,7 @@ fn shows(boat: HostProcess, sign: Str) -> Bool { signs(boat).last() == some("{si
 fn with_boat(scene: fn(HostProcess)) {
   with_server(() => {
     set_up_areas()
-    boat = launch("boat")
+    boat = launch_boat("boat", "samish")
     expect becomes_true(1s, () => shows(boat, "OPEN"))
     scene(boat)
   })
@@ -45,7 +42,7 @@ test "a boat stays current through a quiet spell, and follows each notice" {
 
 test "a boat that's out of range stops showing open, and learns of a closure when it's back" {
   with_boat(boat => {
-    other = launch("other")
+    other = launch_boat("other", "samish")
     partition([host("boat")])
     expect enter("CLOSE samish") == "OK 4" and shows(other, "CLOSED")
     wait(20s)
@@ -166,9 +163,9 @@ test "nor after a failed sync, or a command for that area that's refused" {
 
 // Listens for long enough that one is due.
 fn hears_heartbeats() -> Bool {
-  _ = send("listener", "")
+  _ = receive("listener")
   wait(6s)
-  send("listener", "").contains("HEARTBEAT")
+  receive("listener").contains("HEARTBEAT")
 }
 
 test "nor can another cause be lifted from an area whose closure failed" {
@@ -269,11 +266,11 @@ test "a hung IMPOSE of ALL stops the heartbeats for an area that was saved just 
 test "a closure that's slow, but saved in time, costs no heartbeat" {
   with_server(() => {
     set_up_areas()
-    expect send("boat", "").ends_with("HEARTBEAT 3 0\n")
+    expect receive("boat").ends_with("HEARTBEAT 3 0\n")
     wait(3.5s)
     set_disk_fault(:slow(1.9s))
     expect enter("CLOSE samish") == "OK 4"
-    expect send("boat", "") == "HEARTBEAT 3 5000\nUPDATE 4 samish CLOSED\n"
+    expect receive("boat") == "HEARTBEAT 3 5000\nUPDATE 4 samish CLOSED\n"
   })
 }
 
@@ -288,7 +285,8 @@ test "other commands that can't be saved leave the boats alone" {
 
 test "whatever fails, no boat shows an area as open twenty seconds after its closure" {
   with_boat(boat => {
-    (reply, newcomer) = simulate(() => tasks.all(() => enter("CLOSE samish"), () => launch("new")))
+    (reply, newcomer) =
+      simulate(() => tasks.all(() => enter("CLOSE samish"), () => launch_boat("new", "samish")))
     if reply != "OK 4" { return }
 
     wait(20s)
@@ -325,7 +323,7 @@ test "however a closure races a reopening on a bad disk, no boat is left showing
     (closure, reopening) = if is_closure_first { (first, second) } else { (second, first) }
 
     wait(35s)
-    snapshot = send("other", "")
+    snapshot = receive("other")
     is_saved_open = snapshot.contains("AREA samish OPEN")
     if number_in(closure) is some(closed) {
       expect is_saved_open == snapshot.starts_with("SNAPSHOT {closed + 1} ")
@@ -451,7 +449,7 @@ fn expect_agreement(actions: [Action]) {
     sign_in("ann")
     expect enter("ADD samish") == "OK 1" and enter("REOPEN samish") == "OK 2"
     var model = Model { added: Set.of([Area.samish]) }
-    boat = host("boat").start_command("--server server:8090 samish drayton", program: "boat")
+    boat = launch_boat("boat", "samish drayton")
     for action in actions {
       match action {
         :add(area) => model.enter("ADD", :general, [area])
@@ -488,7 +486,7 @@ fn expect_agreement(actions: [Action]) {
   })
 }
 
-fn official(arguments: Str, given_token: Str = token) -> scenarios.CommandResult {
+fn official(arguments: Str, given_token: Str = token_of("ann")) -> scenarios.CommandResult {
   scenarios.run_command("TOKEN={given_token} --desk 7001 {arguments}", program: "official")
 }
 
@@ -640,7 +638,7 @@ test "a LIFT that would open an area with an unsaved closure is refused whole" {
   with_server(() => {
     set_up_open_areas()
     expect enter("IMPOSE rain bay,cove") == "OK 8"
-    boat = host("boat").start_command("--server server:8090 bay cove", program: "boat")
+    boat = launch_boat("boat", "bay cove")
     fail_to_save(["IMPOSE algae cove"])
     listed = enter("LIST")
     expect enter("LIFT rain bay,cove") == "ERR unsaved_closure cove"

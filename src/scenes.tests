@@ -1,26 +1,26 @@
 // Helpers for tests that run the real programs on a simulated network, disk and clock.
-import server/scenarios { connect_to, write_bytes }
+import server/scenarios { HostProcess, connect_to, host, write_bytes }
 import ./boat/main as boat
 import ./main
 import ./official/main as official_tool
 
-pub const token = "ann-0123456789abcdef"
-pub const second_token = "dee-fedcba9876543210"
-const bos_token = "bo-00112233445566778899"
+const tokens: Map<Text, Text> = Map.of_pairs([
+  ("ann", "ann-0123456789abcdef"),
+  ("bo", "bo-00112233445566778899"),
+  ("cy", "cy-99887766554433221100"),
+  ("dee", "dee-fedcba9876543210"),
+])
+
+pub fn token_of(official: Str) -> Text { tokens[official] }
 
 pub fn with_server(scene: fn()) { with_server_on([], scene) }
 
 // The server's disk starts with these files.
 pub fn with_server_on(files: [(Str, [u8])], scene: fn()) {
+  officials = tokens.map((name, token) => "{name}:{token}").join(",")
   scenarios.run(
     main.main,
-    settings: [
-      "OFFICIALS=ann:{token},dee:{second_token},bo:{bos_token}",
-      "--listen",
-      "0.0.0.0:8090",
-      "--desk",
-      "7001",
-    ],
+    settings: ["OFFICIALS={officials}", "--listen", "0.0.0.0:8090", "--desk", "7001"],
     files: files,
     other_programs: name => if name == "boat" { boat.main() } else { official_tool.main() },
     scene,
@@ -32,14 +32,11 @@ pub fn send(connection: Str, text: Str, patience: Duration = 1s) -> Text {
   write_bytes(connection, text, patience).bytes().utf8_lossy()
 }
 
-pub fn sign_in(official: Str) {
-  connect_to(official, 7001)
-  expect send(official, "TOKEN {token}\n") == "OK\n"
-}
-
-pub fn sign_in_as_bo() {
-  connect_to("bo", 7001)
-  expect send("bo", "TOKEN {bos_token}\n") == "OK\n"
+// The connection is named after the official, unless it's given another name.
+pub fn sign_in(official: Str, connection: Str? = none) {
+  name = connection else official
+  connect_to(name, 7001)
+  expect send(name, "TOKEN {token_of(official)}\n") == "OK\n"
 }
 
 // Waits for the next whole second, so that a command that's sent at once is dated with the result.
@@ -48,8 +45,8 @@ pub fn next_second() -> Text {
   "{"{Clock.now()}".cut('.').0}Z"
 }
 
-pub fn enter(command: Str, official: Str = "ann") -> Text {
-  send(official, "{command}\n", 10s).trim_end()
+pub fn enter(command: Str, connection: Str = "ann") -> Text {
+  send(connection, "{command}\n", 10s).trim_end()
 }
 
 // Signs ann in, and has her enter three notices, which leave drayton closed and samish open.
@@ -68,7 +65,16 @@ pub fn set_up_open_areas() {
   }
 }
 
-// Returns the lines that a boat has been sent since the last call, apart from heartbeats.
-pub fn news_for(boat: Str) -> List<Text> {
-  send(boat, "").lines().filter(line => not line.starts_with("HEARTBEAT")).map(line => "{line}")
+// Connects to the feed if need be, and returns what this boat has been sent since it last listened.
+pub fn receive(boat: Str) -> Text { send(boat, "") }
+
+pub fn without_heartbeats(feed: Str) -> List<Text> {
+  feed.lines().filter(line => not line.starts_with("HEARTBEAT")).map(line => "{line}")
+}
+
+pub fn news_for(boat: Str) -> List<Text> { without_heartbeats(receive(boat)) }
+
+// Starts the real client on a machine of its own, to show these areas, or else all of them.
+pub fn launch_boat(machine: Str, areas: Str = "") -> HostProcess {
+  host(machine).start_command("--server server:8090 {areas}", program: "boat")
 }

@@ -1,5 +1,5 @@
 import server/scenarios { kill, start }
-import ./scenes { enter, news_for, send, sign_in, with_server_on }
+import ./scenes { enter, news_for, receive, sign_in, with_server_on }
 
 with scenarios
 
@@ -14,7 +14,7 @@ fn with_old_data(scene: fn()) {
 
 test "data from before there were causes gives the same snapshot, and carries on" {
   with_old_data(() => {
-    expect send("boat", "")
+    expect receive("boat")
       == "SNAPSHOT 4 2\nAREA bay CLOSED toxic algae\nAREA cove OPEN\nHEARTBEAT 4 0\n"
 
     sign_in("ann")
@@ -22,7 +22,7 @@ test "data from before there were causes gives the same snapshot, and carries on
     expect enter("CLOSE cove rain") == "OK 5"
     kill()
     start([])
-    expect send("later", "")
+    expect receive("later")
       .starts_with("SNAPSHOT 5 2\nAREA bay CLOSED toxic algae\nAREA cove CLOSED rain\n")
   })
 }
