@@ -1,4 +1,4 @@
-"""Helpers for the scripts that watch what a built boat writes."""
+"""Helpers for the scripts that run the built programs."""
 import contextlib
 import fcntl
 import os
@@ -17,7 +17,10 @@ DESK = FEED + 1
 TOKEN = "0123456789abcdef0123"
 CANT_DRAW = "CAN'T DRAW: treat no area as open"
 STOPPED = "STOPPED: treat no area as open"
+SERVER = [os.environ["PROGRAM"], "--listen", f"127.0.0.1:{FEED}", "--desk", str(DESK)]
 BOAT = [f"{os.environ['BIN']}/boat", "--server", f"127.0.0.1:{FEED}"]
+OFFICIAL = [f"{os.environ['BIN']}/official", "--desk", str(DESK)]
+AS_ANN = {**os.environ, "OFFICIALS": f"ann:{TOKEN}", "TOKEN": TOKEN}
 
 
 @contextlib.contextmanager
@@ -29,27 +32,36 @@ def running(command, **options):
             process.kill()
 
 
-def enter(command):
+@contextlib.contextmanager
+def running_server(folder, **options):
+    """Gives the server once it's listening. It keeps its data in the folder."""
+    streams = {"stdout": PIPE, "stderr": DEVNULL, "bufsize": 0}
+    with running(SERVER, cwd=folder, env=AS_ANN, **streams, **options) as server:
+        for _ in ["feed", "desk"]:
+            assert select.select([server.stdout], [], [], 60)[0], "the server hung as it started"
+            assert server.stdout.readline(), "the server didn't start"
+        yield server
+
+
+def enter_all(commands):
+    """Has ann send the commands on one connection, and returns the replies."""
     with socket.create_connection(("127.0.0.1", DESK), 30) as desk, desk.makefile() as replies:
-        desk.sendall(f"TOKEN {TOKEN}\n{command}\n".encode())
+        desk.sendall("".join(f"{line}\n" for line in [f"TOKEN {TOKEN}", *commands]).encode())
         assert replies.readline() == "OK\n"
-        return replies.readline().strip()
+        return [replies.readline().strip() for _ in commands]
+
+
+def enter(command):
+    return enter_all([command])[0]
 
 
 @contextlib.contextmanager
 def fresh_server():
     """It starts at update 6, with bay, cove and spit open."""
-    command = [os.environ["PROGRAM"], "--listen", f"127.0.0.1:{FEED}", "--desk", str(DESK)]
-    environment = {**os.environ, "OFFICIALS": f"ann:{TOKEN}"}
-    with (
-        tempfile.TemporaryDirectory(dir=".") as folder,
-        running(command, cwd=folder, env=environment, stdout=PIPE, stderr=DEVNULL) as server,
-    ):
-        for _ in ["feed", "desk"]:
-            assert server.stdout.readline(), "the server didn't start"
+    with tempfile.TemporaryDirectory(dir=".") as folder, running_server(folder) as server:
         for area in ["bay", "cove", "spit"]:
             assert enter(f"ADD {area}").startswith("OK") and enter(f"REOPEN {area}").startswith("OK")
-        yield
+        yield server
 
 
 @contextlib.contextmanager

@@ -2,49 +2,47 @@
 """Runs the built programs on real sockets, with the most areas and causes, and a full feed."""
 import asyncio
 import contextlib
-import os
 import resource
 import signal
 import socket
 import tempfile
 import time
-from asyncio.subprocess import PIPE, DEVNULL
+from concurrent.futures import ThreadPoolExecutor
+from subprocess import PIPE
 
-FEED = int(os.environ["PORT"])
-DESK = FEED + 1
-TOKEN = "0123456789abcdef0123"
+from harbor import AS_ANN, BOAT, DESK, FEED, OFFICIAL, TOKEN, enter, enter_all, running_server
+
 AREAS = [f"{i:064}" for i in range(2000)]
 REASON = "x" * 200
-processes = []
+servers = contextlib.ExitStack()
+clients = []
 
 
-async def launch(*command, **options):
-    environment = {**os.environ, "OFFICIALS": f"ann:{TOKEN}", "TOKEN": TOKEN}
-    process = await asyncio.create_subprocess_exec(*command, stdout=PIPE, env=environment, **options)
-    processes.append(process)
-    return process
+def start_server(folder, **options):
+    return servers.enter_context(running_server(folder, **options))
 
 
-async def start_server(**options):
-    arguments = ["--listen", f"127.0.0.1:{FEED}", "--desk", str(DESK)]
-    server = await launch(os.environ["PROGRAM"], *arguments, stderr=DEVNULL, **options)
-    for _ in ["feed", "desk"]:
-        assert await server.stdout.readline(), "the server didn't start"
-    return server
+def restart_after_a_kill(server, folder):
+    server.kill()
+    server.wait()
+    return start_server(folder)
 
 
-async def enter(commands):
-    """Has one official enter the commands, and returns the replies."""
-    reader, writer = await asyncio.open_connection("127.0.0.1", DESK)
-    writer.write("".join(f"{line}\n" for line in [f"TOKEN {TOKEN}", *commands]).encode())
-    assert await reader.readline() == b"OK\n"
-    replies = [(await reader.readline()).decode().strip() for _ in commands]
-    writer.close()
-    return replies
+def stop(server):
+    server.terminate()
+    assert server.wait(30) == 0
 
 
-async def enter_together(commands, first_number):
-    shares = await asyncio.gather(*(enter(commands[i::20]) for i in range(20)))
+async def launch(*command):
+    client = await asyncio.create_subprocess_exec(*command, stdout=PIPE, env=AS_ANN)
+    clients.append(client)
+    return client
+
+
+def enter_together(commands, first_number):
+    """Shares the commands among 20 connections."""
+    with ThreadPoolExecutor(20) as officials:
+        shares = officials.map(enter_all, [commands[i::20] for i in range(20)])
     expected = {f"OK {first_number + i}" for i in range(len(commands))}
     assert {reply for share in shares for reply in share} == expected
 
@@ -70,21 +68,22 @@ async def wait_for_line(stream, start):
 
 
 async def run_at_full_size():
-    server = await start_server()
-    await enter_together([f"ADD {area} {REASON}" for area in AREAS], 1)
-    assert await enter(["ADD one-more"]) == ["ERR too_many_areas"]
+    folder = tempfile.mkdtemp(dir=".")
+    server = start_server(folder)
+    enter_together([f"ADD {area} {REASON}" for area in AREAS], 1)
+    assert enter("ADD one-more") == "ERR too_many_areas"
 
     # These updates come to 6 MB, which is more than the system buffers for a stalled boat.
     stalled = [connect_stalled_boat() for _ in range(20)]
-    await enter_together([f"CLOSE {area} {REASON}" for area in AREAS * 10], 2001)
+    enter_together([f"CLOSE {area} {REASON}" for area in AREAS * 10], 2001)
 
     boats = await asyncio.gather(*(connect_boat(22000) for _ in range(200)))
-    client = await launch(f"{os.environ['BIN']}/boat", "--server", f"127.0.0.1:{FEED}")
-    assert await enter([f"REOPEN {AREAS[0]}", f"REOPEN {AREAS[1]}"]) == ["OK 22001", "OK 22002"]
+    client = await launch(*BOAT)
+    assert enter_all([f"REOPEN {AREAS[0]}", f"REOPEN {AREAS[1]}"]) == ["OK 22001", "OK 22002"]
     await wait_for_line(client.stdout, "-- current, at update 22002")
 
     started = time.monotonic()
-    official = await launch(f"{os.environ['BIN']}/official", "--desk", str(DESK), "close", AREAS[0])
+    official = await launch(*OFFICIAL, "close", AREAS[0])
     assert await official.wait() == 0
     for reader, _ in boats:
         await wait_for_line(reader, f"UPDATE 22003 {AREAS[0]} CLOSED\n")
@@ -94,20 +93,19 @@ async def run_at_full_size():
     assert elapsed < 5
 
     server.kill()
-    await server.wait()
+    server.wait()
     await wait_for_line(client.stdout, f"UNKNOWN  {AREAS[1]}\n")
-    server = await start_server()
+    server = start_server(folder)
     await wait_for_line(client.stdout, "-- current, at update 22003")
 
     client.send_signal(signal.SIGINT)
     last_board = (await client.communicate())[0].decode()
     assert f"UNKNOWN  {AREAS[1]}\n" in last_board and "OPEN" not in last_board
-    server.terminate()
-    assert await server.wait() == 0
+    stop(server)
 
 
 async def run_tool(*arguments):
-    tool = await launch(f"{os.environ['BIN']}/official", "--desk", str(DESK), *arguments)
+    tool = await launch(*OFFICIAL, *arguments)
     output = (await tool.communicate())[0].decode()
     assert tool.returncode == 0
     return output.splitlines()
@@ -115,9 +113,9 @@ async def run_tool(*arguments):
 
 async def run_with_the_most_causes():
     folder = tempfile.mkdtemp(dir=".")
-    server = await start_server(cwd=folder)
-    await enter_together([f"ADD {area} {REASON}" for area in AREAS], 1)
-    assert await enter([f"IMPOSE storm {','.join(AREAS)}"] * 2) == ["ERR too_many_named"] * 2
+    server = start_server(folder)
+    enter_together([f"ADD {area} {REASON}" for area in AREAS], 1)
+    assert enter_all([f"IMPOSE storm {','.join(AREAS)}"] * 2) == ["ERR too_many_named"] * 2
 
     # A boat keeps up while one official enters the longest commands as fast as they're taken.
     causes = [str(i) * 20 for i in range(8)]
@@ -126,13 +124,12 @@ async def run_with_the_most_causes():
     reader, _ = await connect_boat(2000)
     last_update = f"UPDATE 18000 {AREAS[-1]} CLOSED {'; '.join(causes)}; general\n"
     started = time.monotonic()
-    replies, _ = await asyncio.gather(enter(commands), wait_for_line(reader, last_update))
+    entering = asyncio.to_thread(enter_all, commands)
+    replies, _ = await asyncio.gather(entering, wait_for_line(reader, last_update))
     assert replies == [f"OK {number}" for number in range(2100, 18001, 100)]
     print(f"{len(commands)} commands for 100 areas took {time.monotonic() - started:.3f} s")
 
-    server.kill()
-    await server.wait()
-    server = await start_server(cwd=folder)
+    server = restart_after_a_kill(server, folder)
     started = time.monotonic()
     listed = [line.split(" ") for line in await run_tool("list")]
     print(f"{len(listed)} closures were listed in {time.monotonic() - started:.3f} s")
@@ -142,8 +139,7 @@ async def run_with_the_most_causes():
 
     lifted = await run_tool("lift", causes[0], hundreds[0])
     assert lifted == ["entered as update 18100", f"still closed: {hundreds[0]}"]
-    server.terminate()
-    assert await server.wait() == 0
+    stop(server)
 
 
 async def read_updates(reader, count):
@@ -158,27 +154,25 @@ async def read_updates(reader, count):
 
 async def run_with_all_areas():
     folder = tempfile.mkdtemp(dir=".")
-    server = await start_server(cwd=folder)
-    await enter_together([f"ADD {area} {REASON}" for area in AREAS], 1)
+    server = start_server(folder)
+    enter_together([f"ADD {area} {REASON}" for area in AREAS], 1)
     causes = [str(i) * 20 for i in range(8)]
-    replies = await enter([f"IMPOSE {cause} ALL {REASON}" for cause in causes[:7]])
+    replies = enter_all([f"IMPOSE {cause} ALL {REASON}" for cause in causes[:7]])
     assert replies == [f"OK {number}" for number in range(4000, 16001, 2000)]
 
     # The boats get every update on the connections that they have, though another command follows.
     boats = await asyncio.gather(*(connect_boat(16000) for _ in range(50)))
     started = time.monotonic()
-    replies = await enter([f"IMPOSE {causes[7]} ALL {REASON}", f"CLOSE {AREAS[0]}"])
-    assert replies == ["OK 18000", "OK 18001"]
+    commands = [f"IMPOSE {causes[7]} ALL {REASON}", f"CLOSE {AREAS[0]}"]
+    assert await asyncio.to_thread(enter_all, commands) == ["OK 18000", "OK 18001"]
     print(f"every area was given its ninth closure in {time.monotonic() - started:.3f} s")
     status = f"CLOSED {'; '.join(causes)}; general"
     expected = [f"UPDATE {16001 + i} {area} {status}\n" for i, area in enumerate(AREAS + AREAS[:1])]
     for reader, _ in boats:
         assert await read_updates(reader, 2001) == expected
 
-    server.kill()
-    await server.wait()
-    server = await start_server(cwd=folder)
-    client = await launch(f"{os.environ['BIN']}/boat", "--server", f"127.0.0.1:{FEED}", AREAS[-1])
+    server = restart_after_a_kill(server, folder)
+    client = await launch(*BOAT, AREAS[-1])
     await wait_for_line(client.stdout, "-- current, at update 18001")
     lifted = await run_tool("lift", causes[0], "ALL")
     assert lifted == ["entered as update 20001", f"still closed: {','.join(AREAS)}"]
@@ -186,9 +180,9 @@ async def run_with_all_areas():
     assert b"NOT CURRENT" not in boards
     assert f"CLOSED   {AREAS[-1]}: {'; '.join(causes[1:])}; general\n".encode() in boards
 
-    for process in [client, server]:
-        process.terminate()
-        assert await process.wait() == 0
+    client.terminate()
+    assert await client.wait() == 0
+    stop(server)
 
 
 def allow_few_files():
@@ -196,8 +190,8 @@ def allow_few_files():
 
 
 async def run_with_a_full_feed():
-    server = await start_server(cwd=tempfile.mkdtemp(dir="."), preexec_fn=allow_few_files)
-    assert await enter(["ADD samish", "REOPEN samish"]) == ["OK 1", "OK 2"]
+    server = start_server(tempfile.mkdtemp(dir="."), preexec_fn=allow_few_files)
+    assert enter_all(["ADD samish", "REOPEN samish"]) == ["OK 1", "OK 2"]
 
     # There are more boats than the server has files, so it has to hang up on some.
     boats = []
@@ -216,12 +210,11 @@ async def run_with_a_full_feed():
     for reader, writer in officials:
         writer.write(f"TOKEN {TOKEN}\n".encode())
         assert await reader.readline() == b"OK\n"
-    assert await enter(["CLOSE samish"]) == ["OK 3"]
+    assert enter("CLOSE samish") == "OK 3"
     for reader, _ in boats:
         await wait_for_line(reader, "UPDATE 3 samish CLOSED\n")
 
-    server.terminate()
-    assert await server.wait() == 0
+    stop(server)
 
 
 async def run():
@@ -231,9 +224,10 @@ async def run():
         await asyncio.wait_for(run_with_all_areas(), 120)
         await asyncio.wait_for(run_with_a_full_feed(), 60)
     finally:
-        for process in processes:
-            if process.returncode is None:
-                process.kill()
+        servers.close()
+        for client in clients:
+            if client.returncode is None:
+                client.kill()
 
 
 asyncio.run(run())

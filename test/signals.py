@@ -6,7 +6,6 @@ A scene can't show this, since most signals do nothing there.
 """
 import contextlib
 import fcntl
-import os
 import resource
 import signal
 import socket
@@ -15,7 +14,7 @@ import time
 from pathlib import Path
 from subprocess import PIPE
 
-from harbor import BOAT, CANT_DRAW, STOPPED, heed_signals, running
+from harbor import BOAT, CANT_DRAW, FEED, STOPPED, becomes_true, heed_signals, running
 
 # These kill or freeze a program outright, or can't be caught in Stet.
 OUTRIGHT = "KILL STOP TTIN TTOU ABRT TRAP ILL BUS FPE SEGV SYS STKFLT".split()
@@ -26,14 +25,13 @@ HARMLESS = {getattr(signal, f"SIG{name}") for name in "WINCH CHLD CONT URG PIPE 
 OUTPUT = Path("boards")
 
 
+def last_sign():
+    lines = [line for line in OUTPUT.read_text().splitlines() if "samish" in line]
+    return lines[-1].split()[0] if lines else None
+
+
 def comes_to_show(*signs):
-    deadline = time.monotonic() + 5
-    while time.monotonic() < deadline:
-        lines = [line for line in OUTPUT.read_text().splitlines() if "samish" in line]
-        if lines and lines[-1].split()[0] in signs:
-            return True
-        time.sleep(0.01)
-    return False
+    return becomes_true(5, lambda: last_sign() in signs)
 
 
 def is_safe_after(number, feed):
@@ -106,7 +104,7 @@ def check_second_ctrl_c(feed):
         assert boat.wait(10) != 0 and boat.stderr.read() == f"{STOPPED}\n"
 
 
-with socket.create_server(("127.0.0.1", int(os.environ["PORT"]))) as feed:
+with socket.create_server(("127.0.0.1", FEED)) as feed:
     feed.settimeout(10)
     for number in sorted(SIGNALS):
         assert is_safe_after(number, feed), f"the board is wrong after: {signal.strsignal(number)}"
