@@ -1,5 +1,5 @@
 // Helpers for tests that run the real programs on a simulated network, disk and clock.
-import server/scenarios { HostProcess, connect_to, host, write_bytes }
+import server/scenarios { CommandResult, HostProcess, becomes_true, connect_to, host, write_bytes }
 import ./boat/main as boat
 import ./main
 import ./official/main as official_tool
@@ -77,4 +77,30 @@ pub fn news_for(boat: Str) -> List<Text> { without_heartbeats(receive(boat)) }
 // Starts the real client on a machine of its own, to show these areas, or else all of them.
 pub fn launch_boat(machine: Str, areas: Str = "") -> HostProcess {
   host(machine).start_command("--server server:8090 {areas}", program: "boat")
+}
+
+// Returns each thing that the boat has shown for samish, in order.
+pub fn signs(boat: HostProcess) -> List<Text> {
+  output = boat.stdout()
+  var words =
+    output.lines().filter(line => line.contains("samish")).map(line => "{line.cut(' ').0}")
+  words.dedup()
+  words
+}
+
+pub fn shows(boat: HostProcess, sign: Str) -> Bool { signs(boat).last() == some("{sign}") }
+
+// The scene starts after `set_up_areas`, with a boat that shows samish as open.
+pub fn with_boat(scene: fn(HostProcess)) {
+  with_server(() => {
+    set_up_areas()
+    boat = launch_boat("boat", "samish")
+    expect becomes_true(1s, () => shows(boat, "OPEN"))
+    scene(boat)
+  })
+}
+
+// Runs the official's tool.
+pub fn official(arguments: Str, given_token: Str = token_of("ann")) -> CommandResult {
+  scenarios.run_command("TOKEN={given_token} --desk 7001 {arguments}", program: "official")
 }
