@@ -8,7 +8,7 @@ test "a message is read as it was written" (message: Message) {
   expect parse_message(only_line(message.line())) == message
 }
 
-test "so is the longest message, and a reason that looks like a status" {
+test "the longest message, and a reason that looks like a status, are read as they were written" {
   reason = each("x".repeat(200), "OPEN", " OPEN ", "é  é")
   notice = Notice { area: Name("x".repeat(64)), status: :closed(Reason(reason)) }
   message = Message.update(Int.max_value(), notice)

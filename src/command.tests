@@ -347,7 +347,7 @@ test "a reason that only names areas is refused, after any other refusal" {
   })
 }
 
-test "a reason with any other word is kept as it was written, and so is any reason of ADD" {
+test "a reason with a word that isn't an area is kept as written, and so is any reason of ADD" {
   with_open_areas(() => {
     expect enter("IMPOSE storm bay cove outfall leak") == "OK 7"
     expect enter("IMPOSE storm bay covr") == "OK 8"

@@ -60,7 +60,7 @@ test "only an official can enter a notice" {
   })
 }
 
-test "nor can anyone else list the closures" {
+test "only an official can list the closures" {
   with_server(() => {
     set_up_areas()
     connect_to("stranger", 7001)

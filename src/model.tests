@@ -97,7 +97,7 @@ test "a boat's board and LIST agree with a plain model" (actions: Actions) {
 }
 
 // Random actions seldom get this far by themselves.
-test "they also agree with it after a closure of a closed area has failed" (
+test "a board and LIST agree with the model after a closure of a closed area has failed" (
   standing: Cause,
   lost: Cause,
   actions: Actions,

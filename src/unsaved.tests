@@ -38,7 +38,7 @@ test "while a closure can't be saved, no boat shows its area as open" {
   })
 }
 
-test "nor while the disk hangs over it" {
+test "while the disk hangs over a closure, no boat shows its area as open" {
   with_boat(boat => {
     set_disk_fault(:slow(1m))
     expect enter("CLOSE samish") == ""  // That waits for ten seconds.
@@ -47,7 +47,7 @@ test "nor while the disk hangs over it" {
   })
 }
 
-test "nor after a failed sync, or a command for that area that's refused" {
+test "after a closure's sync fails, its area is unknown until a command for it is saved" {
   with_boat(boat => {
     set_disk_fault(:error)
     expect enter("CLOSE samish") == "ERR maybe_saved"
@@ -99,7 +99,7 @@ test "a closure that's slow, but saved in time, costs no heartbeat" {
   })
 }
 
-test "other commands that can't be saved leave the boats alone" {
+test "a failed command that closes no open area leaves the boats alone" {
   with_boat(boat => {
     set_disk_fault(:full)
     command = each("REOPEN drayton", "CLOSE drayton", "CLOSE samsih", "ADD willapa")
@@ -117,7 +117,7 @@ fn begin_slow_reopening() {
   expect send("ann", "REOPEN samish\n", 100ms) == ""
 }
 
-test "nor if the closure is entered while a reopening is being saved, and then hangs" {
+test "a closure that hangs behind a slow reopening leaves its area unknown" {
   with_boat(boat => {
     if each(true, false) { expect enter("CLOSE samish") == "OK 4" }
     begin_slow_reopening()
@@ -132,7 +132,7 @@ test "nor if the closure is entered while a reopening is being saved, and then h
   })
 }
 
-test "nor if that closure fails, and the reopening is saved afterward" {
+test "a closure that fails during a slow reopening leaves its area unknown" {
   with_boat(boat => {
     if each(true, false) { expect enter("CLOSE samish") == "OK 4" }
     begin_slow_reopening()
@@ -239,7 +239,7 @@ test "LIFT of ALL clears a failed closure only where it lifts that cause" {
 
 // ## Lifting a cause where a closure is unsaved
 
-test "nor can another cause be lifted from an area whose closure failed" {
+test "a boat goes on showing closed when an unsaved closure blocks the lift of another cause" {
   with_boat(boat => {
     expect enter("IMPOSE algae samish") == "OK 4"
     set_disk_fault(:full)
@@ -277,7 +277,7 @@ test "a LIFT that would open an area with an unsaved closure is refused whole" {
   })
 }
 
-test "so is a REOPEN, but not a LIFT that leaves the area closed or is for the same cause" {
+test "an unsaved closure blocks a REOPEN, but not a LIFT of its cause or one that opens nothing" {
   with_server(() => {
     set_up_open_areas()
     expect enter("CLOSE bay") == "OK 7" and enter("IMPOSE rain bay,cove") == "OK 9"
@@ -289,7 +289,7 @@ test "so is a REOPEN, but not a LIFT that leaves the area closed or is for the s
   })
 }
 
-test "the refusal names the first such area" {
+test "unsaved_closure names the first area that the lift would wrongly open" {
   with_server(() => {
     set_up_open_areas()
     expect enter("IMPOSE rain ALL") == "OK 9" and enter("CLOSE bay") == "OK 10"

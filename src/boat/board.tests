@@ -243,7 +243,7 @@ test "a closure shows within ten seconds on a terminal that takes 240 bytes a se
   })
 }
 
-test "and it does so after a minute with an update each second" {
+test "a closure shows within ten seconds on a slow terminal after a minute of updates" {
   with_terminal(List.filled(3, Status.open) + List.filled(17, rained_on), 240, house => {
     for second in 0..60 {
       house.announce(19, if second % 2 == 0 { :open } else { rained_on })

@@ -135,7 +135,7 @@ test "a boat that's stopped leaves nothing shown as open" {
   })
 }
 
-test "nor does one that's sent Ctrl-Z" {
+test "a boat that's sent Ctrl-Z leaves nothing shown as open" {
   with_live_boat(boat => {
     boat.signal(:tstp)
     wait(1s)

@@ -49,7 +49,7 @@ test "the tool imposes, lists and lifts causes" {
   })
 }
 
-test "the tool explains each refusal of those, with its area" {
+test "the tool explains each refusal of a command for causes, with its area" {
   with_server(() => {
     set_up_open_areas()
     for i in 1..=8 { expect enter("IMPOSE c{i} bay") == "OK {6 + i}" }
