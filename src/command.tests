@@ -119,6 +119,15 @@ test "a line with missing or extra parts ends the connection, as does a long CLO
   })
 }
 
+test "a CLOSE is read up to 1,024 bytes, and an IMPOSE up to 256 KiB" {
+  with_open_areas(() => {
+    expect enter("CLOSE bay ".pad_end(1_024, 'x')) == "ERR bad_reason"
+    expect enter("IMPOSE rain bay ".pad_end(262_144, 'x')) == "ERR bad_reason"
+    reply = write_bytes("ann", "IMPOSE rain bay ".pad_end(262_145, 'x') + "\n", 1s)
+    expect reply.bytes() == "ERR bad_command\n" and reply.is_closed()
+  })
+}
+
 test "a reason that doesn't fit the feed is still listed, and a ninth cause is refused" {
   with_open_areas(() => {
     (fits, too_long) = ("x".repeat(194), "x".repeat(195))
@@ -152,6 +161,29 @@ test "the longest IMPOSE is taken, and each of its notices is logged" {
   })
 }
 
+test "the log has the part of its command that each notice is about" {
+  with_open_areas(() => {
+    since = checkpoint()
+    commands = [
+      "ADD reef survey",
+      "REOPEN reef",
+      "CLOSE spit",
+      "IMPOSE rain cove,bay 2 inches",
+      "LIFT rain ALL",
+    ]
+    expect commands.map(command => enter(command)) == ["OK 7", "OK 8", "OK 9", "OK 11", "OK 13"]
+    expect since.log_lines() == [
+      `notice 7 by ann: add("reef", "survey")`,
+      `notice 8 by ann: reopen("reef")`,
+      `notice 9 by ann: close("spit", "")`,
+      `notice 10 by ann: impose("rain", ["cove"], "2 inches")`,
+      `notice 11 by ann: impose("rain", ["bay"], "2 inches")`,
+      `notice 12 by ann: lift("rain", ["bay"])`,
+      `notice 13 by ann: lift("rain", ["cove"])`,
+    ]
+  })
+}
+
 test "LIFT removes only its own cause, and names the areas that stay closed" {
   with_open_areas(() => {
     expect enter("IMPOSE algae bay,spit") == "OK 8"
@@ -182,6 +214,17 @@ test "CLOSE and REOPEN are for the general cause, which IMPOSE and LIFT can name
       "UPDATE 11 bay CLOSED storm",
       "UPDATE 12 bay OPEN",
     ]
+  })
+}
+
+test "CLOSE and REOPEN aren't refused in the same way as IMPOSE and LIFT of the general cause" {
+  with_open_areas(() => {
+    expect enter("REOPEN bay") == "OK 7" and enter("LIFT general bay") == "ERR no_such_closure bay"
+    expect enter("CLOSE bay") == "OK 8" and enter("IMPOSE rain bay") == "OK 9"
+    expect enter("REOPEN bay") == "ERR other_causes"
+    expect enter("LIFT general bay") == "OK 10 STILL_CLOSED bay"
+    expect enter("CLOSE reef") == "ERR no_such_area"
+    expect enter("IMPOSE general reef") == "ERR no_such_area reef"
   })
 }
 

@@ -1,7 +1,11 @@
 // The real server and real boats together, each on a machine of its own.
 import tasks
-import server/scenarios { becomes_true, heal_network, host, partition, power_loss, start, wait }
-import ./scenes { enter, launch_boat, shows, sign_in, signs, with_boat }
+import server/scenarios {
+  becomes_true, heal_network, host, partition, power_loss, run_command, start, wait,
+}
+import ./scenes {
+  enter, launch_boat, set_up_open_areas, shows, sign_in, signs, token_of, with_boat, with_server,
+}
 
 with scenarios
 
@@ -73,5 +77,15 @@ test "whatever fails, no boat shows an area as open twenty seconds after its clo
       expect not shows(each_boat, "OPEN")
       expect becomes_true(30s, () => shows(each_boat, "CLOSED"))
     }
+  })
+}
+
+test "a second server on the same data doesn't start, nor does one with no officials" {
+  with_server(() => {
+    set_up_open_areas()
+    ports = "--listen 0.0.0.0:8091 --desk 7002"
+    expect run_command("OFFICIALS=ann:{token_of("ann")} {ports}").exit_code == 3
+    expect run_command("OFFICIALS= {ports}").exit_code == 2
+    expect enter("CLOSE bay") == "OK 7"
   })
 }

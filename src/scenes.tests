@@ -79,16 +79,17 @@ pub fn launch_boat(machine: Str, areas: Str = "") -> HostProcess {
   host(machine).start_command("--server server:8090 {areas}", program: "boat")
 }
 
-// Returns each thing that the boat has shown for samish, in order.
-pub fn signs(boat: HostProcess) -> List<Text> {
+// Returns each thing that the boat has shown for the area, in order.
+pub fn signs(boat: HostProcess, area: Str = "samish") -> List<Text> {
   output = boat.stdout()
-  var words =
-    output.lines().filter(line => line.contains("samish")).map(line => "{line.cut(' ').0}")
+  var words = output.lines().filter(line => line.contains(area)).map(line => "{line.cut(' ').0}")
   words.dedup()
   words
 }
 
-pub fn shows(boat: HostProcess, sign: Str) -> Bool { signs(boat).last() == some("{sign}") }
+pub fn shows(boat: HostProcess, sign: Str, area: Str = "samish") -> Bool {
+  signs(boat, area).last() == some("{sign}")
+}
 
 // The scene starts after `set_up_areas`, with a boat that shows samish as open.
 pub fn with_boat(scene: fn(HostProcess)) {

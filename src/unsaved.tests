@@ -326,3 +326,22 @@ test "however a lift races a closure on a bad disk, an area that's closed and UN
     }
   })
 }
+
+test "a closure that's waiting for its turn behind a hung lift stops the heartbeats" {
+  with_server(() => {
+    set_up_open_areas()
+    sign_in("bo")
+    expect enter("IMPOSE rain bay") == "OK 7"
+    boat = launch_boat("boat")
+    expect becomes_true(1s, () => shows(boat, "OPEN", area: "cove"))
+
+    set_disk_fault(:slow(1m))
+    expect send("ann", "LIFT rain bay\n", 500ms) == ""
+    expect send("bo", "IMPOSE algae ALL\n", 100ms) == ""
+    expect becomes_true(22.9s, () => shows(boat, "UNKNOWN", area: "cove"))
+
+    set_disk_fault(:ok)
+    expect send("ann", "", 1m) == "OK 8\n" and send("bo", "", 10s) == "OK 11\n"
+    expect becomes_true(30s, () => boat.stdout().contains("CLOSED   cove: algae\n"))
+  })
+}

@@ -1,5 +1,5 @@
 // The official's tool, with the real server.
-import server/scenarios { becomes_true, set_disk_fault }
+import server/scenarios { becomes_true, run_command, send_sigterm, set_disk_fault }
 import /src/scenes {
   enter, news_for, next_second, official, set_up_open_areas, shows, with_boat, with_server,
 }
@@ -139,5 +139,43 @@ test "the tool says to put commas between areas" {
     expect refused.stderr.trim()
       == "NOT ENTERED: the reason only names areas ({word}), so put commas between areas in impose"
     expect enter("LIST") == "OK 0"
+  })
+}
+
+fn expect_failure(arguments: Str, words: Str) {
+  failed = official(arguments)
+  expect failed.exit_code == 1 and failed.stdout == "" and failed.stderr.trim() == words
+}
+
+test "the tool clears an unsaved closure by imposing it and then lifting it" {
+  with_server(() => {
+    set_up_open_areas()
+    set_disk_fault(:full)
+    expect_failure(
+      "impose algae bay",
+      "NOT ENTERED: the server couldn't save it, so see its log and try again",
+    )
+    set_disk_fault(:ok)
+    expect official("list").stdout == "UNSAVED bay algae\n"
+    expect_failure("lift algae bay", "NOT ENTERED: that area isn't closed for that cause (bay)")
+    expect official("impose algae bay").stdout == "entered as update 7\n"
+    expect official("lift algae bay").stdout == "entered as update 8\n"
+    expect official("list").stdout == ""
+  })
+}
+
+test "the tool says when an area exists, it has no token or the desk can't be reached" {
+  with_server(() => {
+    set_up_open_areas()
+    expect_failure("add bay", "NOT ENTERED: that area has already been added (bay)")
+    tokenless = run_command("--desk 7001 list", program: "official")
+    expect tokenless.exit_code == 2 and tokenless.stderr.contains("TOKEN isn't set")
+
+    send_sigterm()
+    for (arguments, outcome) in [("close bay", "NOT ENTERED"), ("list", "NOT LISTED")] {
+      failed = official(arguments)
+      expect failed.exit_code == 1 and failed.stdout == ""
+      expect failed.stderr.starts_with("{outcome}: can't reach the desk")
+    }
   })
 }
