@@ -29,7 +29,32 @@ pub fn Command.cause(self) -> Cause {
   }
 }
 
-pub fn Command.is_lift(self) -> Bool { self is :reopen(_) | :lift(_, _) | :lift_all(_) }
+// What a command does to its cause, in each of its areas.
+pub type Effect = close(read Reason) | lift
+
+// This is the only code that says which commands close and which lift.
+pub fn Command.effect(self) -> Effect {
+  match self {
+    :add(_, reason) | :close(_, reason) | :impose(_, _, reason) | :impose_all(_, reason) => {
+      :close(reason)
+    }
+    :reopen(_) | :lift(_, _) | :lift_all(_) => :lift
+  }
+}
+
+pub fn Command.is_lift(self) -> Bool { @effect() is :lift }
+
+// ADD closes too, but only an area that's new. No boat can be showing that one as open, and the
+// official can't have meant to list other areas with it.
+pub fn Command.closes_existing_areas(self) -> Bool { not @is_lift() and self is not :add(_, _) }
+
+// IMPOSE and LIFT take a list of areas, or ALL. The others take just one.
+pub fn Command.takes_a_list(self) -> Bool {
+  match self {
+    :add(_, _) | :close(_, _) | :reopen(_) => false
+    :impose(_, _, _) | :lift(_, _) | :impose_all(_, _) | :lift_all(_) => true
+  }
+}
 
 // Returns each area once, in the order in which they're first named, or none for ALL.
 pub fn Command.named_areas(self) -> List<Name>? {
@@ -58,26 +83,24 @@ fn without_repeats(names: [Name]) -> List<Name> {
 
 const word_gaps = ascii_set(" ,")
 
-// Returns the words in the reason of a CLOSE or an IMPOSE.
+// A lift has no reason, and so no words.
 pub fn Command.reason_words(self) -> List<Text> {
-  match self {
-    :close(_, reason) | :impose(_, _, reason) | :impose_all(_, reason) => {
-      reason.split_in(word_gaps).filter(word => not word.is_empty()).map(word => "{word}")
-    }
-    :add(_, _) | :reopen(_) | :lift(_, _) | :lift_all(_) => []
-  }
+  :close(reason) = @effect() else return []
+  reason.split_in(word_gaps).filter(word => not word.is_empty()).map(word => "{word}")
 }
 
 // Returns the part of the command that's about one of its areas.
 pub fn Command.part_for(self, area: Name) -> Command {
-  match self {
-    :add(_, _) | :close(_, _) | :reopen(_) => self
-    :impose(_, _, reason) | :impose_all(_, reason) => :impose(@cause(), [area], reason)
-    :lift(_, _) | :lift_all(_) => :lift(@cause(), [area])
+  if not @takes_a_list() { return self }
+
+  match @effect() {
+    :close(reason) => :impose(@cause(), [area], reason)
+    :lift => :lift(@cause(), [area])
   }
 }
 
 // ## What claims go by
+// These list the commands for themselves, so that a slip above can't change them too.
 
 pub spec fn has_no_repeats(names: [Name]) -> Bool {
   every i in 0..names.size, j in 0..i { names[i] != names[j] }

@@ -208,8 +208,9 @@ fn confirmation(command: Command, receipt: Receipt) -> Text {
     or (command is :lift(_, _) | :lift_all(_)
       and result.starts_with("OK {receipt.last} STILL_CLOSED "))
 
+  // Only a LIFT can have areas to name, since a REOPEN is refused if its area would stay closed.
   closed = receipt.notices.filter(it => it.status is :closed(_)).map(it => it.area)
-  if command is :lift(_, _) | :lift_all(_) and not closed.is_empty() {
+  if command.is_lift() and command.takes_a_list() and not closed.is_empty() {
     "OK {receipt.last} STILL_CLOSED {closed.join(",")}"
   } else {
     "OK {receipt.last}"
@@ -217,11 +218,7 @@ fn confirmation(command: Command, receipt: Receipt) -> Text {
 }
 
 fn refusal_reply(command: Command, refusal: Refusal) -> Text {
-  names_area = match command {
-    :add(_, _) | :close(_, _) | :reopen(_) => refusal.fault is :reason_is_area | :unsaved_closure
-    :impose(_, _, _) | :lift(_, _) | :impose_all(_, _) | :lift_all(_) => true
-  }
-
+  names_area = command.takes_a_list() or refusal.fault is :reason_is_area | :unsaved_closure
   reply = "ERR {refusal.fault.name}"
   if names_area { "{reply} {refusal.area else "ALL"}" } else { reply }
 }

@@ -102,7 +102,8 @@ pub fn State.enter(edit self, command: Command, origin: Origin, unsaved: Set<Nam
 
   // It's refused only if it has no areas, its reason only names areas, or one of its areas is at
   // fault, which one that exists never is for a CLOSE. A refusal changes nothing.
-  spec has_fair_reason = not (old self).are_all_areas(command.reason_words())
+  spec has_fair_reason =
+    command is :add(_, _) or not (old self).are_all_areas(command.reason_words())
   claim succeeds
     == (acted_on.size > 0 and has_fair_reason and every area in acted_on {
       (old self).allows(command, area)
@@ -191,7 +192,7 @@ pub fn State.enter(edit self, command: Command, origin: Origin, unsaved: Set<Nam
 
   // The official typed a space for a comma, and would take those areas for closed.
   words = command.reason_words()
-  if @are_all_areas(words) {
+  if command.closes_existing_areas() and @are_all_areas(words) {
     fail Refusal { area: Name.of(words[0]), fault: :reason_is_area }
   }
 
@@ -306,11 +307,9 @@ fn changed_by(command: Command, take area: Area, origin: Origin) -> Area {
     if command.names(name) { is_outcome(result, command, name, origin, old area) }
   }
 
-  match command {
-    :add(_, reason) | :close(_, reason) | :impose(_, _, reason) | :impose_all(_, reason) => {
-      area.impose(command.cause(), reason, origin)
-    }
-    :reopen(_) | :lift(_, _) | :lift_all(_) => area.lift(command.cause())
+  match command.effect() {
+    :close(reason) => area.impose(command.cause(), reason, origin)
+    :lift => area.lift(command.cause())
   }
 
   area
@@ -336,14 +335,16 @@ fn State.fault_in(self, name: Name, command: Command) -> Fault? {
     return if @areas.size() >= max_areas { :too_many_areas } else { none }
   }
 
-  match command {
-    :add(_, _) => :area_exists
-    :reopen(_) if area.has_other_causes() => :other_causes
-    :impose(_, _, _) | :impose_all(_, _) if not area.has_room_for(command.cause()) =>
-      :too_many_causes
-    :lift(_, _) | :lift_all(_) if not area.closures.has(command.cause()) => :no_such_closure
-    :close(_, _) | :reopen(_) | :impose(_, _, _) | :lift(_, _) => none
-    :impose_all(_, _) | :lift_all(_) => none
+  if command is :add(_, _) { return :area_exists }
+
+  // Unlike a LIFT, a REOPEN asks for the area to be open, so it doesn't matter if it already is.
+  if command is :reopen(_) {
+    return if area.has_other_causes() { :other_causes } else { none }
+  }
+
+  match command.effect() {
+    :close(_) => if area.has_room_for(command.cause()) { none } else { :too_many_causes }
+    :lift => if area.closures.has(command.cause()) { none } else { :no_such_closure }
   }
 }
 

@@ -79,7 +79,7 @@ pub fn Closures.begin(edit self, command: Command, now: MonotonicTime) -> Ticket
   ticket = @next_ticket
   @next_ticket += 1
   @under_way[ticket] = command
-  if command is :close(_, _) | :impose(_, _, _) | :impose_all(_, _) {
+  if command.closes_existing_areas() {
     @saving[ticket] = Closure {
       names: command.named_areas(),
       cause: command.cause(),
