@@ -218,9 +218,14 @@ fn confirmation(command: Command, receipt: Receipt) -> Text {
 }
 
 fn refusal_reply(command: Command, refusal: Refusal) -> Text {
-  names_area = command.takes_a_list() or refusal.fault is :reason_is_area | :unsaved_closure
-  reply = "ERR {refusal.fault.name}"
-  if names_area { "{reply} {refusal.area else "ALL"}" } else { reply }
+  match refusal {
+    :nothing_to_close => "ERR no_such_area ALL"
+    :nothing_to_lift => "ERR no_such_closure ALL"
+    :at_fault(area, fault) if command.takes_a_list() => "ERR {fault.name} {area}"
+    :at_fault(_, fault) => "ERR {fault.name}"
+    :reason_is_area(first_word) => "ERR reason_is_area {first_word}"
+    :unsaved_closure(area) => "ERR unsaved_closure {area}"
+  }
 }
 
 // Each notice has a line of its own, since the log would cut a long list of areas short.

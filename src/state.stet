@@ -1,4 +1,6 @@
 // The saved closures of every area, and the latest notices.
+part refusals
+
 import server/saved_state
 import server/store
 import /share/areas { Cause, Name, Notice, Number, Status, max_areas }
@@ -66,19 +68,6 @@ pub spec fn State.adds_to(self, before: State, added: [Notice]) -> Bool {
   }
 }
 
-pub type Fault =
-  | area_exists
-  | no_such_area
-  | too_many_areas
-  | too_many_causes
-  | no_such_closure
-  | other_causes
-  | reason_is_area
-  | unsaved_closure
-
-// The first area that's at fault, or none if the word ALL is.
-pub data Refusal { area: Name?, fault: Fault }
-
 // A command's notices, and the number of the last.
 pub data Receipt { notices: List<Notice>, last: Number }
 
@@ -102,15 +91,11 @@ pub fn State.enter(edit self, command: Command, origin: Origin, unsaved: Set<Nam
 
   // It's refused only if it has no areas, its reason only names areas, or one of its areas is at
   // fault, which one that exists never is for a CLOSE. A refusal changes nothing.
-  spec has_fair_reason =
-    command is :add(_, _) or not (old self).are_all_areas(command.reason_words())
-  claim succeeds
-    == (acted_on.size > 0 and has_fair_reason and every area in acted_on {
-      (old self).allows(command, area)
-        and not (unsaved.has(area) and (old self).would_leave_open(command, area))
-    })
+  claim succeeds == (old self).accepts(command, acted_on, unsaved)
+  claim if command is :close(area, _) {
+    succeeds == ((old @areas).has(area) and (old self).has_fair_reason(command))
+  }
 
-  claim if command is :close(area, _) { succeeds == ((old @areas).has(area) and has_fair_reason) }
   claim if fails { identical(self, old self) }
 
   // It closes or lifts its cause in each area that it acts on, and leaves all else alone.
@@ -181,26 +166,7 @@ pub fn State.enter(edit self, command: Command, origin: Origin, unsaved: Set<Nam
   }
 
   names = @areas_for(command)
-  if names.is_empty() {
-    fault: Fault = if command is :lift_all(_) { :no_such_closure } else { :no_such_area }
-    fail Refusal { area: none, fault }
-  }
-
-  for area in names {
-    if @fault_in(area, command) is some(fault) { fail Refusal { area, fault } }
-  }
-
-  // The official typed a space for a comma, and would take those areas for closed.
-  words = command.reason_words()
-  if command.closes_existing_areas() and @are_all_areas(words) {
-    fail Refusal { area: Name.of(words[0]), fault: :reason_is_area }
-  }
-
-  for area in names {
-    if unsaved.has(area) and @would_leave_open(command, area) {
-      fail Refusal { area, fault: :unsaved_closure }
-    }
-  }
+  if @refusal(command, names, unsaved) is some(refusal) { fail refusal }
 
   var notices = List<Notice>()
   for at, name in names {
@@ -313,56 +279,6 @@ fn changed_by(command: Command, take area: Area, origin: Origin) -> Area {
   }
 
   area
-}
-
-spec fn State.allows(self, command: Command, name: Name) -> Bool {
-  area = @areas.row(name) else return command is :add(_, _) and @areas.size() < 2_000
-  match command {
-    :add(_, _) => false
-    :close(_, _) => true
-    :reopen(_) => every cause, _ in area.closures { cause == "general" }
-    :impose(_, _, _) | :impose_all(_, _) => area.has_room_for(command.cause())
-    :lift(_, _) | :lift_all(_) => area.closures.has(command.cause())
-  }
-}
-
-fn State.fault_in(self, name: Name, command: Command) -> Fault? {
-  claim (result is none) == @allows(command, name)
-
-  area = @areas.get(name) else {
-    // Closing doesn't add an area, or a misspelled closure would seem to have worked.
-    if command is not :add(_, _) { return :no_such_area }
-    return if @areas.size() >= max_areas { :too_many_areas } else { none }
-  }
-
-  if command is :add(_, _) { return :area_exists }
-
-  // Unlike a LIFT, a REOPEN asks for the area to be open, so it doesn't matter if it already is.
-  if command is :reopen(_) {
-    return if area.has_other_causes() { :other_causes } else { none }
-  }
-
-  match command.effect() {
-    :close(_) => if area.has_room_for(command.cause()) { none } else { :too_many_causes }
-    :lift => if area.closures.has(command.cause()) { none } else { :no_such_closure }
-  }
-}
-
-fn State.are_all_areas(self, words: [Text]) -> Bool {
-  not words.is_empty()
-    and words.all(word => word == "ALL" or (Name.of(word) is some(name) and @areas.has(name)))
-}
-
-fn State.would_leave_open(self, command: Command, name: Name) -> Bool {
-  claim if command.names(name) {
-    result
-      == (command.lifts(name, command.cause())
-        and @areas.has(name)
-        and every cause: Cause { @closure(name, cause) is none or command.lifts(name, cause) })
-  }
-
-  area = @areas.get(name) else return false
-  command.is_lift() and area.closures.all((cause, _) => cause == command.cause())
 }
 
 // Stores an area, with a notice that has the next number.
