@@ -51,7 +51,7 @@ pub fn Area.has_room_for(self, cause: Cause) -> Bool {
 }
 
 pub fn Area.impose(edit self, cause: Cause, reason: Reason, origin: Origin) {
-  require @has_room_for(cause)
+  proved require @has_room_for(cause)
 
   // If the cause already stands, only its reason is replaced.
   claim @closures.get(cause) == match (old @closures).get(cause) {

@@ -1,5 +1,5 @@
 // The saved closures of every area, and the latest notices.
-part refusals
+part refusals, state_proofs
 
 import server/saved_state
 import server/store
@@ -31,41 +31,11 @@ pub State is saved_state.Stored {
   }
 }
 
-pub spec fn State.status(self, name: Name) -> Status? { @areas.row(name)?.status }
-
-pub spec fn State.closure(self, name: Name, cause: Cause) -> Closure? {
-  (try @areas.row(name)).closures.get(cause)
-}
-
-// It's what these notices lead to, from a server that had none.
-pub spec fn State.follows(self, notices: [Notice]) -> Bool {
-  @latest == notices.size
-    and (every name: Name { @status(name) == status_after(notices, notices.size, name) })
-    and every number: Int {
-      @notices.row(number)
-        == if max(@latest - kept_notices, 0) < number <= @latest {
-          some(notices[number - 1])
-        } else {
-          none
-        }
-    }
-}
-
 // A new store starts from this too.
 pub fn State.new() -> State {
   claim result.follows([])
 
   State {}
-}
-
-spec fn State.is_next_after(self, before: State) -> Bool {
-  any added: List<Notice> { added.size > 0 and @adds_to(before, added) }
-}
-
-pub spec fn State.adds_to(self, before: State, added: [Notice]) -> Bool {
-  every notices: List<Notice> {
-    if before.follows(notices) { @follows(notices + added) }
-  }
 }
 
 // A command's notices, and the number of the last.
@@ -77,198 +47,69 @@ pub fn Receipt.areas(self) -> List<Name> {
   @notices.map(notice => notice.area)
 }
 
-pub spec fn Receipt.opens_none_of(self, areas: Set<Name>) -> Bool {
-  every notice in @notices {
-    if areas.has(notice.area) { notice.status is :closed(_) }
-  }
-}
-
 // Carries out an official's command, in all of its areas or in none. The areas in `unsaved` have a
 // closure that failed, for another cause than the command's.
 pub fn State.enter(edit self, command: Command, origin: Origin, unsaved: Set<Name>) -> Receipt
     fails Refusal {
-  spec acted_on = (old self).areas_for(command)
+  spec before = old self
+  spec acted_on = before.areas_for(command)
 
-  // It's refused only if it has no areas, its reason only names areas, or one of its areas is at
-  // fault, which one that exists never is for a CLOSE. A refusal changes nothing.
-  claim succeeds == (old self).accepts(command, acted_on, unsaved)
+  // It's refused only for a reason, and no area that exists refuses a CLOSE.
+  claim succeeds == before.accepts(command, acted_on, unsaved)
   claim if command is :close(area, _) {
-    succeeds == ((old @areas).has(area) and (old self).has_fair_reason(command))
+    succeeds == (before.areas.has(area) and before.has_fair_reason(command))
   }
 
-  claim if fails { identical(self, old self) }
+  claim if fails { identical(self, before) }
+  claim if succeeds { @has_changed_just(acted_on, command, origin, before) }
 
-  // It closes or lifts its cause in each area that it acts on, and leaves all else alone.
-  claim every area: Name {
-    if succeeds and (old self).acts_on(command, area) {
-      @has_carried_out(command, area, origin, old self)
-    } else {
-      identical(@areas.row(area), (old @areas).row(area))
-    }
-  }
-
-  // So whatever is entered, an area stays closed while a closure on it isn't lifted by its cause.
-  claim every area: Name, cause: Cause {
-    if (old self).closure(area, cause) is not none and not command.lifts(area, cause) {
-      @closure(area, cause) is not none and @status(area) is some(:closed(_))
-    }
-  }
-
-  // Nor does an area with an unsaved closure open.
+  // Whatever is entered, no area opens too soon.
+  claim @keeps_unlifted_closures(command, before) and @keeps_closed(unsaved, before)
   claim if succeeds { result.opens_none_of(unsaved) }
-  claim every area: Name {
-    if unsaved.has(area) and (old self).status(area) is some(:closed(_)) {
-      @status(area) is some(:closed(_))
-    }
-  }
 
+  // REOPEN and ALL do what they say.
   claim if succeeds and command is :reopen(area) { @status(area) is some(:open) }
+  claim if succeeds and command is :impose_all(cause, _) { @has_closed_all(cause, before) }
+  claim if succeeds and command is :lift_all(cause) { @has_lifted_all(cause, before) }
 
-  // Closing ALL leaves no area out. Lifting ALL leaves its cause nowhere, and every other as it
-  // was.
-  claim every area: Name, cause: Cause {
-    if succeeds and command is :impose_all(imposed, _) and cause == imposed {
-      (@closure(area, cause) is not none) == (old @areas).has(area)
-        and @status(area) is not some(:open)
-    }
-  }
-
-  claim every area: Name, cause: Cause {
-    if succeeds and command is :lift_all(lifted) {
-      @closure(area, cause) == if cause == lifted { none } else { (old self).closure(area, cause) }
-    }
-  }
-
-  // Each area has a notice with the next number, and no earlier notice is rewritten.
+  // Each area has a notice, and the state goes on following the history.
   claim if succeeds {
-    result.last == @latest and @latest == old @latest + result.notices.size
+    result.last == @latest and @has_published(result.notices, acted_on, before)
   }
 
-  claim if succeeds {
-    result.notices.size == acted_on.size and every i, notice in result.notices {
-      notice.area == acted_on[i]
-        and @status(notice.area) == notice.status
-        and @notices.row(old @latest + 1 + i) == notice
-    }
-  }
-
-  claim @keeps_notices_of(old self)
-
-  // A closure's notices all say so.
-  claim if succeeds
-      and command is :add(_, _) | :close(_, _) | :impose(_, _, _) | :impose_all(_, _) {
-    every notice in result.notices { notice.status is :closed(_) }
-  }
-
-  // So the state goes on following the history.
-  claim if succeeds {
-    @is_next_after(old self) and @adds_to(old self, result.notices)
-  }
+  claim if succeeds { closures_say_closed(command, result.notices) }
+  claim if succeeds { @is_next_after(before) and @adds_to(before, result.notices) }
+  claim @keeps_notices_of(before)
 
   names = @areas_for(command)
   if @refusal(command, names, unsaved) is some(refusal) { fail refusal }
 
+  notices = @carry_out(command, names, origin)
+  Receipt { notices, last: @latest }
+}
+
+// Changes each of these areas, and returns their notices.
+fn State.carry_out(edit self, command: Command, names: [Name], origin: Origin) -> List<Notice> {
+  proved require names.size <= max_areas and has_no_repeats(names)
+  proved require every name in names { command.names(name) and @allows(command, name) }
+  claim @has_changed_just(names, command, origin, old self)
+    and @has_published(result, names, old self)
+  claim @keeps_notices_of(old self) and @adds_to(old self, result)
+
   var notices = List<Notice>()
   for at, name in names {
-    invariant @latest == old @latest + at and notices.size == at and @adds_to(old self, notices)
-    invariant every area: Name {
-      if names[..at].has(area) {
-        @has_carried_out(command, area, origin, old self)
-      } else {
-        identical(@areas.row(area), (old @areas).row(area))
-      }
-    }
-
-    invariant every i, notice in notices {
-      notice.area == names[i]
-        and @status(notice.area) == notice.status
-        and @notices.row(old @latest + 1 + i) == notice
-    }
-
-    invariant @keeps_notices_of(old self)
+    invariant @has_changed_just(names[..at], command, origin, old self)
+    invariant @has_published(notices, names[..at], old self)
+    invariant @keeps_notices_of(old self) and @adds_to(old self, notices)
 
     notices.push(@publish(name, changed_by(command, @areas.get(name) else Area.new(), origin)))
   }
 
-  Receipt { notices, last: @latest }
-}
-
-pub spec fn State.acts_on(self, command: Command, area: Name) -> Bool {
-  match command {
-    :impose_all(_, _) => @areas.row(area) is not none
-    :lift_all(cause) => @closure(area, cause) is not none
-    else => command.names(area)
-  }
-}
-
-// Returns the areas that a command acts on, in the order of its notices.
-fn State.areas_for(self, command: Command) -> List<Name> {
-  claim result.size <= max_areas and has_no_repeats(result)
-  claim every area: Name { result.has(area) == @acts_on(command, area) }
-  claim if command.is_for_all() {
-    every i in 0..result.size, j in 0..i { result[j] < result[i] }
-  }
-
-  if command is :lift_all(cause) {
-    return @all_areas().filter(area => @is_closed_for(area, cause))
-  }
-
-  command.named_areas() else @all_areas()
-}
-
-// The store keeps the table within this size.
-type AllAreas = List<Name> where it.size <= max_areas
-
-// Returns every area's name, in byte order.
-pub fn State.all_areas(self) -> AllAreas {
-  claim every area: Name { result.has(area) == (@status(area) is not none) }
-  claim every i in 0..result.size, j in 0..i { result[j] < result[i] }
-
-  @areas.keys_in(:all)
-}
-
-spec fn State.has_carried_out(
-  self,
-  command: Command,
-  name: Name,
-  origin: Origin,
-  before: State,
-) -> Bool {
-  @areas.row(name) is some(area) and is_outcome(area, command, name, origin, before.areas.row(name))
-}
-
-// What a command makes of an area that it acts on.
-spec fn is_outcome(
-  area: Area,
-  command: Command,
-  name: Name,
-  origin: Origin,
-  before: Area?,
-) -> Bool {
-  (every cause: Cause {
-    spec standing = before?.closures.get(cause)
-    area.closures.get(cause)
-      == if command.closes(name, cause) is some(reason) {
-        some(Closure { ..(standing else Closure { reason, origin }), reason })
-      } else if command.lifts(name, cause) {
-        none
-      } else {
-        standing
-      }
-  })
-    and if command.closes(name, "general") is some(reason) and area.closures.size == 1 {
-      area.status == :closed(reason)
-    }
-}
-
-spec fn State.keeps_notices_of(self, before: State) -> Bool {
-  every number in 0..=before.latest {
-    @notices.row(number) == before.notices.row(number)
-      or (@notices.row(number) is none and number <= @latest - kept_notices)
-  }
+  notices
 }
 
 fn changed_by(command: Command, take area: Area, origin: Origin) -> Area {
+  proved require command.is_lift() or area.has_room_for(command.cause())
   claim every name: Name {
     if command.names(name) { is_outcome(result, command, name, origin, old area) }
   }
@@ -303,6 +144,32 @@ fn State.publish(edit self, name: Name, take area: Area) -> Notice {
   @notices.put(@latest, notice)
   @notices.remove(@latest - kept_notices)
   notice
+}
+
+// Returns the areas that a command acts on, in the order of its notices.
+fn State.areas_for(self, command: Command) -> List<Name> {
+  claim result.size <= max_areas and has_no_repeats(result)
+  claim every area: Name { result.has(area) == @acts_on(command, area) }
+  claim if command.is_for_all() {
+    every i in 0..result.size, j in 0..i { result[j] < result[i] }
+  }
+
+  if command is :lift_all(cause) {
+    return @all_areas().filter(area => @is_closed_for(area, cause))
+  }
+
+  command.named_areas() else @all_areas()
+}
+
+// The store keeps the table within this size.
+type AllAreas = List<Name> where it.size <= max_areas
+
+// Returns every area's name, in byte order.
+pub fn State.all_areas(self) -> AllAreas {
+  claim every area: Name { result.has(area) == (@status(area) is not none) }
+  claim every i in 0..result.size, j in 0..i { result[j] < result[i] }
+
+  @areas.keys_in(:all)
 }
 
 pub fn State.is_open(self, area: Name) -> Bool {
