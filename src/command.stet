@@ -2,7 +2,6 @@
 import /share/areas { Cause, Name, Reason }
 import ./area { general }
 
-// The areas as they were named, with any repeats.
 pub type Names = List<Name> where 1 <= it.size <= 100
 
 // The cause general keeps new and disused areas closed, so no command changes it everywhere.
@@ -56,23 +55,22 @@ pub fn Command.takes_a_list(self) -> Bool {
   }
 }
 
-// Returns each area once, in the order in which they're first named, or none for ALL.
-pub fn Command.named_areas(self) -> List<Name>? {
+// Returns the areas as they were named, with any repeats, or none for ALL.
+pub fn Command.named_areas(self) -> Names? {
   claim (result is none) == @is_for_all()
   claim if result is some(areas) {
-    1 <= areas.size <= 100
-      and has_no_repeats(areas)
-      and every area: Name { areas.has(area) == @names(area) }
+    every area: Name { areas.has(area) == @names(area) }
   }
 
   match self {
     :add(area, _) | :close(area, _) | :reopen(area) => [area]
-    :impose(_, names, _) | :lift(_, names) => without_repeats(names)
+    :impose(_, names, _) | :lift(_, names) => names
     :impose_all(_, _) | :lift_all(_) => none
   }
 }
 
-fn without_repeats(names: [Name]) -> List<Name> {
+// Returns each name once, in the order in which they first come.
+pub fn without_repeats(names: [Name]) -> List<Name> {
   claim result.size <= names.size and has_no_repeats(result)
   claim every name: Name { result.has(name) == names.has(name) }
 

@@ -11,7 +11,8 @@ import ./area { Origin }
 import ./command { Command, Names, OtherCause }
 import ./listing
 import ./state { Receipt, Refusal, State, database }
-import ./unsaved { Ticket, Unsaved }
+import ./turns { Ticket }
+import ./unsaved { Unsaved }
 
 const max_line_size = 1_024
 
@@ -141,9 +142,9 @@ fn parse_reason(text: Str) -> Reason fails Mistake {
 }
 
 // However a save ends, even by a panic, a closure that wasn't saved or refused counts as failed.
-unique type Attempt { ticket: Ticket } cleanup give_up(ticket)
+unique type Attempt { ticket: Ticket } cleanup note_failed(ticket)
 
-fn give_up(ticket: Ticket) { Unsaved.give_up(ticket, database.state()) }
+fn note_failed(ticket: Ticket) { Unsaved.note_failed(ticket, database.state()) }
 
 // Returns the reply.
 fn save(command: Command, official: Str) -> Text {
@@ -179,6 +180,9 @@ fn save(command: Command, official: Str) -> Text {
     Unsaved.note_refused never called
   }
 
+  // So the command's turn always ends.
+  claim Unsaved.note_saved called or Unsaved.note_refused called or Unsaved.note_failed called
+
   attempt = Attempt { ticket: Unsaved.begin(command, Clock.monotonic()) }
   if not unsaved.wait_for_turn(attempt.ticket) { return "ERR not_saved" }
 
@@ -189,6 +193,7 @@ fn save(command: Command, official: Str) -> Text {
     match e {
       Refusal(refusal) => {
         Unsaved.note_refused(attempt.ticket)
+        attempt.cancel_cleanup()
         return refusal_reply(command, refusal)
       }
       error.Error(failure) => {
@@ -199,6 +204,7 @@ fn save(command: Command, official: Str) -> Text {
   }
 
   Unsaved.note_saved(attempt.ticket, command.cause(), receipt.areas())
+  attempt.cancel_cleanup()
   log_notices(command, official, receipt)
   confirmation(command, receipt)
 }

@@ -7,7 +7,7 @@ import /share/areas { Cause, Name, Notice, Number, Status, max_areas }
 import /share/history { is_from, is_snapshot_of, status_after }
 import /share/wire { Message, Snapshot }
 import ./area { Area, Closure, Origin }
-import ./command { Command, has_no_repeats }
+import ./command { Command, has_no_repeats, without_repeats }
 
 // A boat that falls further behind than this has to start again from a snapshot. It leaves room
 // for a notice about every area at once, and is as many as fit in the memory that a boat is
@@ -158,7 +158,7 @@ fn State.areas_for(self, command: Command) -> List<Name> {
     return @all_areas().filter(area => @is_closed_for(area, cause))
   }
 
-  command.named_areas() else @all_areas()
+  without_repeats(command.named_areas() else return @all_areas())
 }
 
 // The store keeps the table within this size.
