@@ -14,7 +14,8 @@ import ./state { Receipt, Refusal, State, database }
 import ./turns { Ticket }
 import ./unsaved { Unsaved }
 
-const max_line_size = 1_024
+// This is for TOKEN, ADD, CLOSE and REOPEN.
+const max_short_line_size = 1_024
 
 // The commands for causes may be longer. An official who names every area there is still has to be
 // told that it's too many.
@@ -76,7 +77,7 @@ pub fn send_goodbye(socket: net.Conn, reason: listener.EndReason) {
 // Returns the official's name.
 fn authenticate(edit connection: listener.Connection, officials: config.Tokens) -> Text? {
   connection.mark_idle()
-  line = connection.read_line(max_line_size)
+  line = connection.read_line(max_short_line_size)
   token = try (try line.utf8()).strip_prefix("TOKEN ")
   match auth_throttle.verify_token_text(connection.socket, token, officials) {
     :valid(name) => name
@@ -100,7 +101,10 @@ fn parse_request(line: [u8]) -> Request fails Mistake {
 
   text = line.utf8() else fail Mistake.bad_command
   (verb, arguments) = text.trim().cut(' ')
-  if line.size > max_line_size and verb is "ADD" | "CLOSE" | "REOPEN" { fail Mistake.bad_command }
+  if line.size > max_short_line_size and verb is "ADD" | "CLOSE" | "REOPEN" {
+    fail Mistake.bad_command
+  }
+
   if verb == "LIST" and arguments is none { return :list(none) }
 
   (first, rest) = (arguments else fail Mistake.bad_command).cut(' ')

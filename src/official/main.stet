@@ -17,7 +17,7 @@ data Options {
 Options is cli.Cli { action as "COMMAND" }
 
 // The desk judges how many there may be.
-type Names = Text
+type AreaText = Text
   where it == "ALL" or it.split(',').all(name => Name.of(name) is not none),
     "areas are ALL, or names with commas between them, each of 1 to 64 lower-case letters, digits, hyphens and dots"
 
@@ -25,8 +25,8 @@ type Action =
   | add(area: Name, reason: Reason?)  // add an area, which starts out closed
   | close(area: Name, reason: Reason?)  // close an area, for the cause "general"
   | reopen(area: Name)  // reopen an area that's closed for no other cause
-  | impose(cause: Cause, areas: Names, reason: Reason?)  // close areas (a,b or ALL) for a cause
-  | lift(cause: Cause, areas: Names)  // lift that cause, and no other, from areas (a,b or ALL)
+  | impose(cause: Cause, areas: AreaText, reason: Reason?)  // close areas (a,b or ALL) for a cause
+  | lift(cause: Cause, areas: AreaText)  // lift that cause, and no other, from areas (a,b or ALL)
   | list(area: Name?)  // list the closures that stand
 
 fn Action.line(self) -> Text {
