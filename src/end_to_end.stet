@@ -7,9 +7,9 @@ import /share/areas { Cause, Name, Notice }
 import /share/history { Feed, status_after }
 import /share/wire { Message, Millis }
 import ./area { Origin }
-import ./boat/board { opens_only }
 import ./boat/link { is_made_from }
 import ./boat/view { View }
+import ./boat/wording { opens_only }
 import ./command { Command }
 import ./feed { news }
 import ./state { State }

@@ -1,13 +1,12 @@
 // The board that the crew reads.
 import unix
-import /share/areas { Name, has_no_line_break }
+import /share/areas { Name }
 import /share/wire { Millis }
 import ./display { Display, Frame, to_normal_screen }
 import ./output { Output }
 import ./pages { Page, Screen }
-import ./view { Sign, View }
-
-const max_heading_size = 66  // This includes the time.
+import ./view { View }
+import ./wording { max_heading_size, render, row, time_words }
 
 pub type Board {
   chosen: List<Name>,  // If this is empty, the board shows every area.
@@ -130,89 +129,5 @@ pub fn Board.report(edit self, take problem: LogLine) {
     @problem = problem
   } else {
     Log.line(problem)
-  }
-}
-
-// This leaves out the fraction of a second.
-fn time_words(date: Moment) -> Text { "  {"{date}".cut('.').0}Z\n" }
-
-// No line of it begins with OPEN, except that of an area which the view calls open.
-pub spec fn opens_only(text: [u8], view: View, now: Millis) -> Bool {
-  every line in text.parts('\n') {
-    if line.starts_with("OPEN") {
-      any area: Name { line == "OPEN     " + area and view.sign(area, now) is :open }
-    }
-  }
-}
-
-// The heading comes last, so that it stays in sight even on a terminal that's too small for a line.
-pub fn render(view: View, areas: [Name], now: Millis) -> Text {
-  claim opens_only(result, view, now)
-
-  // Each area has its line.
-  claim every area: Name {
-    if areas.has(area) {
-      result.bytes.parts('\n').has(row_words(area, view.sign(area, now)))
-    }
-  }
-
-  var text = ""
-  for done, area in areas {
-    invariant text == rows_text(view, areas[..done], now)
-
-    text.add(row(area, view.sign(area, now)))
-  }
-
-  heading = "-- {condition(view, now)} --"
-  proof rows_are_lines(view, areas, now, heading)
-  text + heading
-}
-
-fn row(area: Name, sign: Sign) -> Text {
-  claim result == row_words(area, sign) + "\n"
-
-  match sign {
-    :open => "OPEN     {area}\n"
-    :closed(reason) if reason.is_empty() => "CLOSED   {area}\n"
-    :closed(reason) => "CLOSED   {area}: {reason}\n"
-    :unknown => "UNKNOWN  {area}\n"
-  }
-}
-
-fn condition(view: View, now: Millis) -> Text {
-  claim not result.has('\n')
-  claim result.starts_with("current") == view.is_live(now)
-
-  match view.trouble {
-    some(:gap) => "NOT CURRENT: an update was missed"
-    some(:silence) => "NOT CURRENT: no recent heartbeat"
-    some(:disconnected) => "NOT CURRENT: not connected"
-    none if view.is_live(now) => "current, at update {view.number}"
-    none => "NOT CURRENT: waiting for a heartbeat"
-  }
-}
-
-pub spec fn row_words(area: Name, sign: Sign) -> [u8] {
-  match sign {
-    :open => "OPEN     " + area
-    :closed(reason) => "CLOSED   " + area + if reason.size == 0 { "" } else { ": " + reason }
-    :unknown => "UNKNOWN  " + area
-  }
-}
-
-spec fn rows_text(view: View, areas: [Name], now: Millis) -> [u8] {
-  areas.flat_map(area => row_words(area, view.sign(area, now)) + "\n")
-}
-
-// No name or reason can start a line of its own.
-proof fn rows_are_lines(view: View, names: [Name], now: Millis, rest: [u8]) {
-  claim (rows_text(view, names, now) + rest).parts('\n')
-    == names.map(area => row_words(area, view.sign(area, now))) + rest.parts('\n')
-
-  if names.size > 0 {
-    sign = view.sign(names[0], now)
-    if sign is :closed(reason) { has_no_line_break(reason) }
-    rows_are_lines(view, names[1..], now, rest)
-    parts_join(row_words(names[0], sign), '\n', rows_text(view, names[1..], now) + rest)
   }
 }
