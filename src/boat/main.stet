@@ -8,6 +8,8 @@ import /share/areas { Name }
 import ./board { Board }
 import ./link
 import ./output { Output }
+import ./pipe { PipeBoard }
+import ./terminal { TerminalBoard }
 
 // Shows which shellfish areas are open, closed or unknown, until it's stopped.
 data Options {
@@ -18,7 +20,9 @@ data Options {
 Options is cli.Cli { areas as "AREA" }
 
 claim never uses Stdout except [Output.write, cli.read]
-claim never uses Output.write except [Board.show, Board.take_down]
+claim never uses Output.write except [PipeBoard.show, TerminalBoard.show, Board.take_down]
+claim never uses PipeBoard.show except [Board.show]
+claim never uses TerminalBoard.show except [Board.show]
 
 const requests_to_stop: List<SignalKind> = [:term, :int, :hup, :quit, :xcpu]
 const harmless: List<SignalKind> = [:winch, :chld, :cont]

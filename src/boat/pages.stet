@@ -16,7 +16,7 @@ pub fn Screen.measure() -> Screen {
 // The most rows that a line of this many bytes wraps onto. No character is wider than its bytes.
 pub fn Screen.height_of(self, bytes: Size) -> Int { bytes.ceil_div(@columns) }
 
-pub data Page { areas: List<Name>, number: Int = 1, count: Int = 1 }
+pub data Page { areas: List<Name>, number: Int, count: Int }
 
 // Returns the page whose turn it is, where each has up to `room` rows of areas.
 pub fn page_at(elapsed: Duration, areas: [Name], room: Int, height: fn(Name) -> Int) -> Page {
