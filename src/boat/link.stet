@@ -11,11 +11,11 @@ import /share/areas { Name, Status }
 import /share/history { Feed }
 import /share/wire { Millis, Snapshot, max_line_size }
 import ./board { Board }
+import ./ending
 import ./stopwatch { Stopwatch }
 import ./view { View, fresh_for_ms }
 
 const redraw_interval = 1s
-const time_for_last_board = 1.5s
 const never_woken = tasks.Notify.new()
 
 type Garbled {}
@@ -48,7 +48,7 @@ pub fn follow(server: settings.Peer, edit board: Board) {
   board.say_stopped()
 
   // Nothing is written once the task has been canceled.
-  tasks.uncanceled(time_for_last_board, () => board.show(view, 0))
+  tasks.uncanceled(ending.time_for_last_board, () => board.show(view, 0))
 }
 
 // Redraws the board while it waits for `work`, so that a terminal's time ticks without a feed too.

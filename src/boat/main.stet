@@ -6,6 +6,7 @@ import tasks
 import unix { SignalKind }
 import /share/areas { Name }
 import ./board { Board }
+import ./ending
 import ./link
 import ./output { Output }
 import ./pipe { PipeBoard }
@@ -38,14 +39,14 @@ fn main() -> u8 {
   var board = Board(options.areas)
 
   // The last board mustn't be left with anything open, so a signal has to let it be redrawn.
-  (is_taken_down, _) = sockets.until_signal(requests_to_stop, 3s, () => {
+  (is_taken_down, _) = sockets.until_signal(requests_to_stop, ending.time_in_all, () => {
     sockets.receive_signals(other_signals, signals => {
       _ = tasks.cancel_when_with(
         edit board,
         () => signals.next(),
         lent => link.follow(options.server, edit lent),
       )
-      tasks.uncanceled(500ms, () => board.take_down())
+      tasks.uncanceled(ending.time_to_take_down, () => board.take_down())
     })
   })
 

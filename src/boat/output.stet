@@ -4,8 +4,7 @@
 import io
 import tasks
 import unix
-
-const ms_to_finish_after_cancel = 100
+import ./ending
 
 pub type Output {
   pub readonly is_terminal: Bool,
@@ -41,7 +40,7 @@ pub fn Output.write(edit self, text: Str) -> Outcome {
   if size_before < @size_at_cut { @unfinished = [] }  // The file was emptied to make room.
 
   bytes = concat([@unfinished, text])
-  match Stdout.write_unbuffered(bytes, ms_to_finish_after_cancel) {
+  match Stdout.write_unbuffered(bytes, ending.time_to_finish_write.ms()) {
     :done => {
       self = Output { is_terminal: @is_terminal, has_said_stopped: @has_said_stopped }
       return :written
