@@ -1,7 +1,7 @@
 // Why the state refuses a command that's well formed.
 part of state
 
-// These are in the order in which they're looked for. Each names the first area that it's true of.
+// These are in the order in which they're looked for. Of several areas, the first is named.
 pub type Refusal =
   | nothing_to_close  // ALL came to no areas, for an IMPOSE.
   | nothing_to_lift   // The same, for a LIFT.
